@@ -1,0 +1,25 @@
+# Notes
+
+## Open questions
+- **The old C module wasn't supplied.** The one in legacy/ is written from SPEC.md's description of
+  it. If the club's own turns up, it can go behind the same glue, as long as it keeps the promises
+  in legacy/oldconv.h.
+- **Did the old converter know about locks?** Here it does, and puts the locked colors in its palette
+  first. Otherwise it could spend their entries elsewhere, and no picture might meet rules 3 and 4
+  together.
+- **What does the display permit?** SPEC.md gives no numbers. Here the palette is one list for the
+  whole picture, of any 24-bit colors, and only its size is limited. The user gives that size and
+  the tiles'.
+- **Do tile edges count toward "total error"?** Here they don't. The total is the sum, over the
+  pixels, of the C module's difference between the original and what's shown. Edges only steer the
+  search.
+
+## Rules that must always hold
+1. No tile shows more than two colors.
+2. Every color comes from the picture's one palette, which is no larger than the display allows.
+3. A tile that I locked keeps the exact color of every pixel. If the display can't do that, I'm told
+   so and nothing is written.
+4. The new picture's total error is never more than the old converter's, by the old converter's own
+   measure.
+5. The grids, the error maps and the totals all describe the same two pictures.
+6. My original picture is never overwritten.
