@@ -1,0 +1,40 @@
+fn row_of(take pixels: List<Color>) -> Picture { Picture { width: pixels.size, height: 1, pixels } }
+
+test "a plain picture may have comments and any blanks" {
+  expect decode("P3 # by Ann\r2\t1#wide\n255\r\n255 0 0\n\n0 16 255 # end")
+    == row_of([0xff0000, 0x0010ff])
+}
+
+test "a binary pixel may look like a blank or a comment" {
+  expect decode("P6 1 1 255\n\n# ") == row_of([0x0a2320])
+  expect decode("P6 1 1 255# by Ann\nabc\n") == row_of([0x616263])
+}
+
+test "samples are scaled to the nearest byte" {
+  expect decode("P3 1 1 2 0 1 2") == row_of([0x0080ff])
+  expect decode(concat(["P6 1 1 65535\n", [0xff, 0xff, 0x01, 0x00, 0x00, 0x80]]))
+    == row_of([0xff0100])
+}
+
+test "each kind of damage is refused" {
+  expect decode(each("", "P", "P5 1 1 255\na")) fails :not_ppm
+  expect decode(each("P3 0 1 9", "P3 1 -1 9", "P3 1 1 0", "P3 1 1 65536")) fails :bad_header
+  expect decode(each("P3 2147483648 1 9", "P3 99999999999999999999 1 9")) fails :bad_header
+  expect decode(each("P3 1 1 9 0 0 10", "P3 1 1 9 0 0 1x", "P6 1 1 9\nabc")) fails :bad_sample
+  expect decode(each("P3 1", "P3 1 1 9 0 0", "P6 1 1 255", "P6 1 1 255\nab")) fails :cut_short
+  expect decode("P6 2147483647 2147483647 255\nabc") fails :cut_short
+  expect decode(each("P3 1 1 9 0 0 0 0", "P6 1 1 255\nabcd")) fails :extra_data
+}
+
+test "a picture reads back as it was written" (first: Color, rest: List<Color>) {
+  row = [first] + rest
+  image = Picture { width: row.size, height: 2, pixels: row + row.reversed() }
+  expect decode(encode(image)) == image
+}
+
+test "a changed or cut file is read or refused, without a panic" (position: u8, new_byte: u8?) {
+  var bytes = copy each("P3 # a\n2 1\n255\n1 2 3 40 50 255\n", "P6 1 1 999\n\0a\0b\0c").bytes
+  at = Int(position) % bytes.size
+  if new_byte is some(byte) { bytes[at] = byte } else { bytes.truncate(at) }
+  _ = decode(bytes) catch _ { return }
+}
