@@ -1,0 +1,83 @@
+// What both converters are asked to do: a picture, the display's limits and the artist's locks.
+import ./picture { Color, Picture }
+import ./tiling { TileSize, Tiling }
+
+pub type PaletteSize = Int where it >= 2, "must be at least 2"
+
+// Columns or rows of tiles, counted from 0. It includes both ends.
+pub data Span { first: Size, last: Size } where first <= last
+
+pub fn Span.has(self, number: Int) -> Bool { @first <= number <= @last }
+
+// A rectangle of tiles that have to keep their colors.
+pub data Lock { columns: Span, rows: Span }
+
+// Why the display can't keep a set of locks.
+pub type BadLock =
+  | outside(columns: Int, rows: Int)  // These are how many the picture has.
+  | crowded_tile(column: Int, row: Int, colors: Int)
+  | crowded_palette(colors: Int)
+
+BadLock is Shown {
+  fn text(self) -> LogLine {
+    match self {
+      :outside(columns, rows) =>
+        "a lock is outside the picture, whose last tile is {columns - 1},{rows - 1}"
+      :crowded_tile(column, row, colors) =>
+        "tile {column},{row} can't be locked: it has {colors} colors, and the display allows 2"
+      :crowded_palette(colors) =>
+        "the locked tiles have {colors} colors, more than the palette holds"
+    }
+  }
+}
+
+pub type Job {
+  pub readonly picture: Picture,
+  pub readonly tiling: Tiling,
+  pub readonly palette_size: PaletteSize,
+  pub readonly locks: List<Lock>,
+  pub readonly locked_colors: List<Color>,  // Each is listed once.
+}
+  claim @tiling.width == @picture.width and @tiling.height == @picture.height
+  claim @locked_colors.size <= @palette_size
+
+pub fn Job.new(
+  take picture: Picture,
+  tile: TileSize,
+  palette_size: PaletteSize,
+  take locks: List<Lock>,
+) -> Job {
+  claim if succeeds { result.picture == old picture and result.locks == old locks }
+  claim if succeeds {
+    result.tiling.tile == tile and result.palette_size == palette_size
+  }
+
+  tiling = Tiling { width: picture.width, height: picture.height, tile }
+  if locks.any(lock => lock.columns.last >= tiling.columns() or lock.rows.last >= tiling.rows()) {
+    fail BadLock.outside(tiling.columns(), tiling.rows())
+  }
+
+  var locked_colors = Set<Color>()
+  for number, positions in tiling.positions_by_tile() {
+    column = number % tiling.columns()
+    row = number / tiling.columns()
+    if not is_covered(column, row, locks) { continue }
+    colors = Set.of(positions.map(position => picture.pixels[position]))
+    if colors.size > 2 { fail BadLock.crowded_tile(column, row, colors.size) }
+    locked_colors.add_all(colors)
+  }
+
+  if locked_colors.size > palette_size { fail BadLock.crowded_palette(locked_colors.size) }
+  Job { picture, tiling, palette_size, locks, locked_colors: locked_colors.keys() }
+}
+
+fn is_covered(column: Int, row: Int, locks: [Lock]) -> Bool {
+  locks.any(lock => lock.columns.has(column) and lock.rows.has(row))
+}
+
+// Returns whether a pixel is in a locked tile.
+pub fn Job.is_locked(self, position: Size) -> Bool {
+  x = position % @picture.width
+  y = position / @picture.width
+  is_covered(x / @tiling.tile.width, y / @tiling.tile.height, @locks)
+}

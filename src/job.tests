@@ -1,0 +1,19 @@
+import ./samples { ink, lock_at, sketch_job }
+
+test "each color of the locked tiles is listed once" {
+  job = sketch_job("kwrgwb kwbgww", 3, [lock_at(0, 0), lock_at(2, 0), lock_at(0, 0)])
+  expect job.locked_colors == "kwb".bytes.map(ink)
+}
+
+test "a lock covers a rectangle of tiles" {
+  lock = Lock { columns: Span { first: 1, last: 2 }, rows: Span { first: 1, last: 1 } }
+  job = sketch_job("kkkkk kkkkk kkkkk", 2, [lock])
+  position = each(0..15)
+  expect job.is_locked(position) == (position >= 12)
+}
+
+test "a lock that the display can't keep is refused" {
+  expect sketch_job("kkk kkk", 2, [each(lock_at(2, 0), lock_at(0, 1))]) fails :outside(2, 1)
+  expect sketch_job("kkrg kkbb", 8, [lock_at(1, 0)]) fails :crowded_tile(1, 0, 3)
+  expect sketch_job("kwrk", 2, [lock_at(0, 0), lock_at(1, 0)]) fails :crowded_palette(3)
+}

@@ -1,0 +1,35 @@
+// How the display cuts a picture into tiles.
+import ./picture { Length }
+
+pub data TileSize { width: Length, height: Length }
+
+// Tiles start at the top left, so those at the right and the bottom may be cut short. They're
+// numbered in the same order as pixels.
+pub data Tiling { width: Length, height: Length, tile: TileSize }
+
+pub fn Tiling.columns(self) -> Int { @width.ceil_div(@tile.width) }
+pub fn Tiling.rows(self) -> Int { @height.ceil_div(@tile.height) }
+pub fn Tiling.tile_count(self) -> Int { @columns() * @rows() }
+pub fn Tiling.pixel_count(self) -> Int { @width * @height }
+
+// Returns the number of the tile that a pixel is in.
+pub fn Tiling.tile_at(self, position: Size) -> Size {
+  position / @width / @tile.height * @columns() + position % @width / @tile.width
+}
+
+// Returns the positions of each tile's pixels.
+pub fn Tiling.positions_by_tile(self) -> List<List<Size>> {
+  var tiles = List.filled(@tile_count(), List<Size>())
+  for position in 0..@pixel_count() { tiles[@tile_at(position)].push(position) }
+  tiles
+}
+
+test "tiles at the right and the bottom are cut short" {
+  tiling = Tiling { width: 4, height: 3, tile: TileSize { width: 3, height: 2 } }
+  expect tiling.positions_by_tile() == [[0, 1, 2, 4, 5, 6], [3, 7], [8, 9, 10], [11]]
+}
+
+test "a tile may be larger than the picture" {
+  tiling = Tiling { width: 2, height: 1, tile: TileSize { width: 8, height: 8 } }
+  expect tiling.positions_by_tile() == [[0, 1]]
+}
