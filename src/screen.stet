@@ -1,0 +1,80 @@
+// A picture as the display holds it: one palette, two of its entries for each tile, and a bit for
+// each pixel. In this form there's no way to give a tile a third color.
+import ./job { Job }
+import ./picture { Color, Picture }
+import ./tiling { Tiling }
+
+// Two entries of the palette, by number. They may be the same one.
+pub data Pair { first: Size, second: Size }
+
+pub data Screen {
+  tiling: Tiling,
+  palette: List<Color>,
+  pairs: List<Pair>,         // one for each tile
+  shows_second: List<Bool>,  // one for each pixel
+}
+  where pairs.size == tiling.tile_count(),
+    shows_second.size == tiling.pixel_count(),
+    every pair in pairs { pair.first < palette.size and pair.second < palette.size }
+
+// Returns the number of the palette entry that a pixel shows.
+pub fn Screen.entry_at(self, position: Size) -> Size {
+  pair = @pairs[@tiling.tile_at(position)]
+  if @shows_second[position] { pair.second } else { pair.first }
+}
+
+// Returns the entry that each pixel shows. These are the numbers in a grid.
+pub fn Screen.entries(self) -> List<Size> {
+  claim result.size == @shows_second.size
+  claim every position, entry in result { entry == @entry_at(position) and entry < @palette.size }
+
+  List.filled_by(@shows_second.size, position => @entry_at(position))
+}
+
+// Returns what the display shows.
+pub fn Screen.picture(self) -> Picture {
+  claim result.pixels.size == @shows_second.size
+  claim every position, color in result.pixels { color == @palette[@entry_at(position)] }
+
+  // **Rule 2.** Every color is from the palette.
+  claim every color in result.pixels { @palette.has(color) }
+
+  pixels = @entries().map(entry => @palette[entry])
+  Picture { width: @tiling.width, height: @tiling.height, pixels }
+}
+
+spec fn share_a_tile(tiling: Tiling, a: Int, b: Int) -> Bool {
+  a % tiling.width / tiling.tile.width == b % tiling.width / tiling.tile.width
+    and a / tiling.width / tiling.tile.height == b / tiling.width / tiling.tile.height
+}
+
+// **Rule 1.** Of any three pixels in a tile, two have the same color.
+pub proof fn two_colors_per_tile(screen: Screen, a: Size, b: Size, c: Size) {
+  require max(a, max(b, c)) < screen.shows_second.size
+  require share_a_tile(screen.tiling, a, b), share_a_tile(screen.tiling, a, c)
+
+  spec pixels = screen.picture().pixels
+  claim pixels[a] == pixels[b] or pixels[a] == pixels[c] or pixels[b] == pixels[c]
+}
+
+// Returns whether the screen has the job's shape, a palette that's small enough, and the original
+// color in every locked pixel.
+pub fn Screen.obeys(self, job: Job) -> Bool {
+  if @tiling != job.tiling or @palette.size > job.palette_size { return false }
+  shown = @picture().pixels
+  every position, original in job.picture.pixels {
+    shown[position] == original or not job.is_locked(position)
+  }
+}
+
+// **Rule 3.** The check above looks at every pixel under every lock.
+pub proof fn locks_are_kept(screen: Screen, job: Job, lock: Size, x: Size, y: Size) {
+  require lock < job.locks.size, x < job.picture.width, y < job.picture.height
+  require job.locks[lock].columns.first <= x / job.tiling.tile.width <= job.locks[lock].columns.last
+  require job.locks[lock].rows.first <= y / job.tiling.tile.height <= job.locks[lock].rows.last
+
+  spec position = y * job.picture.width + x
+  claim if screen.obeys(job) {
+    screen.picture().pixels[position] == job.picture.pixels[position]
+  }
+}

@@ -1,0 +1,25 @@
+import ./samples { ink, lock_at, sketch, sketch_job }
+
+fn flag() -> Screen {
+  Screen {
+    tiling: sketch_job("kkk kkk", 2).tiling,
+    palette: "rwb".bytes.map(ink),
+    pairs: [Pair { first: 0, second: 1 }, Pair { first: 2, second: 0 }],
+    shows_second: [false, true, false, true, true, true],
+  }
+}
+
+test "each pixel shows one of its tile's two entries" {
+  expect flag().entries() == [0, 1, 2, 1, 1, 0]
+  expect flag().picture() == sketch("rwb wwr")
+}
+
+test "a screen obeys a job even if its unlocked tiles differ" {
+  expect flag().obeys(sketch_job("kkb ggr", 3, [lock_at(1, 0)]))
+}
+
+test "a changed locked pixel, a large palette or another shape breaks the job" {
+  expect not flag().obeys(sketch_job("kkb ggb", 3, [lock_at(1, 0)]))
+  expect not flag().obeys(sketch_job("rwb wwr", 2))
+  expect not flag().obeys(sketch_job("rw bw wr", 3))
+}
