@@ -1,4 +1,5 @@
 // These tests call the real C code.
+import ./samples { Recipe, ink, lock_at, sketch, sketch_job }
 
 test "the measure weighs the squares of red, green and blue by 2, 4 and 3" {
   expect Legacy.differences_from(0x101010, [0x1a1010, 0x100610, 0x10101a]) == [200, 400, 300]
@@ -14,4 +15,24 @@ test "the measure is the same both ways and in both calls, and 0 only for one co
   difference = Legacy.differences_from(a, [b])[0]
   expect Legacy.differences([a, b, a], [b, a, a]) == [difference, difference, 0]
   expect (difference == 0) == (a == b)
+}
+
+test "the palette is the most frequent colors, and a tie goes to the lower number" {
+  expect convert(sketch_job("wwrg wbrk", 3)).palette == "wrk".bytes.map(ink)
+  expect convert(sketch_job("wwr", 1 << 60)).palette == "wr".bytes.map(ink)
+}
+
+test "locked colors come first, however rare they are" {
+  screen = convert(sketch_job("wwwrg wwwrb", 3, [lock_at(2, 0)]))
+  expect screen.palette == "gbw".bytes.map(ink)
+}
+
+test "a tile takes the two entries that most of its pixels are nearest to" {
+  // In the first tile, pink votes for red. Black and white tie, and white is the earlier entry.
+  expect convert(sketch_job("rpwwrk kwwwrk", 3)).picture() == sketch("rrwwrk rwwwrk")
+}
+
+test "the old converter obeys every job" (recipe: Recipe) {
+  job = recipe.job()
+  expect convert(job).obeys(job)
 }

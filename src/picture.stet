@@ -14,7 +14,7 @@ pub fn channels(color: Color) -> [u8; 3] {
   [u8(color / 0x10000), u8(color / 0x100 % 0x100), u8(color % 0x100)]
 }
 
-// A width or a height, in pixels. The C module holds these in an int.
+// A width or a height, in pixels. The bound keeps a count of pixels within an Int.
 pub type Length = Int where 1 <= it <= 0x7fffffff
 
 // The pixels run left to right, and then top to bottom. A pixel's position is its place in the
