@@ -1,0 +1,60 @@
+// The files that describe a conversion.
+import ./conversion { Conversion }
+import ./legacy { Difference }
+import ./picture { Color, Picture, rgb }
+import ./ppm
+import ./screen { Screen }
+
+pub data Output { name: Text, contents: List<u8> }
+
+// Returns a conversion's four files, whose names start with `prefix`.
+pub fn outputs(prefix: Str, conversion: Conversion) -> List<Output> {
+  screen = conversion.screen
+  errors = conversion.errors.map(error => Int(error))
+  [
+    Output { name: "{prefix}.txt", contents: screen_text(screen).into_bytes() },
+    Output { name: "{prefix}.ppm", contents: ppm.encode(screen.picture()) },
+    Output {
+      name: "{prefix}-errors.txt",
+      contents: grid(errors, screen.tiling.width).into_bytes(),
+    },
+    Output { name: "{prefix}-errors.ppm", contents: ppm.encode(heat_map(conversion)) },
+  ]
+}
+
+// The palette is in the same file as its grid, so that the two can't be mismatched.
+fn screen_text(screen: Screen) -> Text {
+  palette = screen.palette.map(color => Int(color).hex(6)).join(" ")
+  "palette {palette}\n{grid(screen.entries(), screen.tiling.width)}"
+}
+
+// Writes a line for each row, with the columns lined up.
+fn grid(numbers: [Int], width: Int) -> Text {
+  digits = "{numbers.max() else 0}".size
+  var text = ""
+  for row in numbers.chunks(width) {
+    text.add(row.map(number => "{number}".pad_start(digits)).join(" "))
+    text.add("\n")
+  }
+
+  text
+}
+
+fn heat_map(conversion: Conversion) -> Picture {
+  tiling = conversion.screen.tiling
+  Picture { width: tiling.width, height: tiling.height, pixels: conversion.errors.map(heat) }
+}
+
+// Goes from black through red and yellow to white. The scale is fixed, so that any two maps can be
+// compared, and it climbs fastest among the small errors.
+fn heat(error: Difference) -> Color {
+  claim (result == 0x000000) == (error == 0)
+
+  // The measure is a square, so its root runs from 0 to 765.
+  distance = Int(error).isqrt()
+  rgb(ramp(distance, 0, 100), ramp(distance, 100, 300), ramp(distance, 300, 765))
+}
+
+fn ramp(value: Int, low: Int, high: Int) -> u8 {
+  u8((value.clamp(low, high) - low) * 255 / (high - low))
+}
