@@ -9,8 +9,31 @@ pub data Span { first: Size, last: Size } where first <= last
 
 pub fn Span.has(self, number: Int) -> Bool { @first <= number <= @last }
 
+// Reads "3" or "3-5".
+fn parse_span(text: Str) -> Span? {
+  (start, end) = text.cut('-')
+  first = try Size.of(try start.parse_digits(10))
+  last = try Size.of(try (end else start).parse_digits(10))
+  if first <= last { Span { first, last } } else { none }
+}
+
 // A rectangle of tiles that have to keep their colors.
 pub data Lock { columns: Span, rows: Span }
+
+pub Lock is Shown {
+  fn text(self) -> Text {
+    "{@columns.first}-{@columns.last},{@rows.first}-{@rows.last}"
+  }
+}
+
+pub Lock is FromText {
+  misfit = "must be a tile's column and row, such as 3,0, or ranges, such as 0-9,2-3"
+
+  fn read(text: Str) -> Lock? {
+    (columns, some(rows)) = text.cut(',') else return none
+    Lock { columns: try parse_span(columns), rows: try parse_span(rows) }
+  }
+}
 
 // Why the display can't keep a set of locks.
 pub type BadLock =
@@ -18,7 +41,7 @@ pub type BadLock =
   | crowded_tile(column: Int, row: Int, colors: Int)
   | crowded_palette(colors: Int)
 
-BadLock is Shown {
+pub BadLock is Shown {
   fn text(self) -> LogLine {
     match self {
       :outside(columns, rows) =>

@@ -17,3 +17,12 @@ test "a lock that the display can't keep is refused" {
   expect sketch_job("kkrg kkbb", 8, [lock_at(1, 0)]) fails :crowded_tile(1, 0, 3)
   expect sketch_job("kwrk", 2, [lock_at(0, 0), lock_at(1, 0)]) fails :crowded_palette(3)
 }
+
+test "a lock is read as a column and a row, or ranges of them" {
+  expect Lock.read("3,0") == lock_at(3, 0)
+  expect Lock.read("0-39,7")
+    == Lock { columns: Span { first: 0, last: 39 }, rows: Span { first: 7, last: 7 } }
+  expect Lock.read(each("", "3", "3,", "-3,0", "2-1,0", "1,2,3", "1-2-3,0")) is none
+}
+
+test "a lock reads back as it's shown" (lock: Lock) { expect Lock.read("{lock}") == lock }

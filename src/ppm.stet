@@ -1,7 +1,7 @@
 // Reads and writes Netpbm's PPM format, which most paint programs can export.
 import ./picture { Color, Length, Picture, channels, rgb }
 
-pub table Damage | message: Str {
+pub table Damage | message: LogLine {
   not_ppm        | "it isn't a PPM picture, which starts with P3 or P6"
   bad_header     | "its header needs a width, a height, and a maximum value from 1 to 65535"
   bad_sample     | "a pixel's value isn't a number from 0 to the header's maximum"

@@ -3,6 +3,22 @@ import ./picture { Length }
 
 pub data TileSize { width: Length, height: Length }
 
+pub TileSize is Shown {
+  fn text(self) -> Text { "{@width}x{@height}" }
+}
+
+pub TileSize is FromText {
+  misfit = "must be a width and a height, such as 8x8"
+
+  fn read(text: Str) -> TileSize? {
+    (width, some(height)) = text.cut('x') else return none
+    TileSize {
+      width: try Length.of(try width.parse_digits(10)),
+      height: try Length.of(try height.parse_digits(10)),
+    }
+  }
+}
+
 // Tiles start at the top left, so those at the right and the bottom may be cut short. They're
 // numbered in the same order as pixels.
 pub data Tiling { width: Length, height: Length, tile: TileSize }
@@ -33,3 +49,6 @@ test "a tile may be larger than the picture" {
   tiling = Tiling { width: 2, height: 1, tile: TileSize { width: 8, height: 8 } }
   expect tiling.positions_by_tile() == [[0, 1]]
 }
+
+expect TileSize.read("4x8") == TileSize { width: 4, height: 8 }
+expect TileSize.read(each("", "8", "8x", "0x8", "8x-8", "8x8x8")) is none
