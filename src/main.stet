@@ -1,11 +1,10 @@
 // two-colors PICTURE OUT [--colors N] [--tile WxH] [--lock COLUMN,ROW]...
 //
-// Reads a picture, converts it, and saves the results in the folder OUT.
+// Reads a picture, converts it in the old way and the new, and saves the results in the folder OUT.
 import cli
 import io
-import ./conversion { Conversion }
+import ./comparison { Comparison }
 import ./job { BadLock, Job, Lock, PaletteSize }
-import ./legacy
 import ./ppm
 import ./report { Output }
 import ./tiling { TileSize }
@@ -46,9 +45,9 @@ fn save(outputs: [Output], folder: Path, original: Path) {
 fn run(options: Options) {
   picture = ppm.decode(io.read(options.picture.path()))
   job = Job(picture, options.tile, options.colors, options.locks)
-  baseline = Conversion.measure(job, legacy.convert(job))
-  save(report.outputs("old", baseline), options.out.path(), options.picture.path())
-  Console.print("old: total error {baseline.total_error()}")
+  comparison = Comparison(job)
+  save(report.outputs(comparison), options.out.path(), options.picture.path())
+  Console.print(report.summary(comparison))
 }
 
 fn main() -> u8 {

@@ -1,4 +1,5 @@
-// The files that describe a conversion.
+// What the command writes and prints.
+import ./comparison { Comparison }
 import ./conversion { Conversion }
 import ./legacy { Difference }
 import ./picture { Color, Picture, rgb }
@@ -7,8 +8,19 @@ import ./screen { Screen }
 
 pub data Output { name: Text, contents: List<u8> }
 
-// Returns a conversion's four files, whose names start with `prefix`.
-pub fn outputs(prefix: Str, conversion: Conversion) -> List<Output> {
+pub fn summary(comparison: Comparison) -> Text {
+  summary_line("old", comparison.baseline) + "\n" + summary_line("new", comparison.improved)
+}
+
+fn summary_line(label: Str, conversion: Conversion) -> Text {
+  "{label}: total error {conversion.total_error().with_commas()}"
+}
+
+pub fn outputs(comparison: Comparison) -> List<Output> {
+  files_for("old", comparison.baseline) + files_for("new", comparison.improved)
+}
+
+fn files_for(prefix: Str, conversion: Conversion) -> List<Output> {
   screen = conversion.screen
   errors = conversion.errors.map(error => Int(error))
   [

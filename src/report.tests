@@ -3,7 +3,7 @@ import ./samples { sketch, sketch_job }
 
 test "a conversion is written as a grid, a picture and two maps of its errors" {
   job = sketch_job("rpk kkr", 2)
-  files = outputs("old", Conversion.measure(job, legacy.convert(job)))
+  files = files_for("old", Conversion.measure(job, legacy.convert(job)))
   expect files.map(file => file.name) == ["old.txt", "old.ppm", "old-errors.txt", "old-errors.ppm"]
   expect files[0].contents.utf8() == "palette 000000 ff0000\n1 1 0\n0 0 1\n"
   expect ppm.decode(files[1].contents) == sketch("rrk kkr")

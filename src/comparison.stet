@@ -1,0 +1,26 @@
+// Both converters' pictures. Whatever the C or the search does, a Comparison keeps the rules.
+import ./conversion { Conversion }
+import ./job { Job }
+import ./legacy
+import ./search
+
+pub type Comparison {
+  pub readonly job: Job,
+  pub readonly baseline: Conversion,  // the old converter's
+  pub readonly improved: Conversion,
+}
+  // **Rules 2 and 3.** Each palette fits the display, and each locked pixel is unchanged.
+  claim @baseline.screen.obeys(@job) and @improved.screen.obeys(@job)
+
+  // **Rule 4.** The new picture's total error is no more than the old one's.
+  claim @improved.errors.sum() <= @baseline.errors.sum()
+
+pub fn Comparison.new(take job: Job) -> Comparison {
+  baseline = Conversion.measure(job, legacy.convert(job))
+  improved = Conversion.measure(job, search.improve(job, baseline))
+  if improved.total_error() > baseline.total_error() {
+    panic("the search did worse than the old converter")
+  }
+
+  Comparison { job, baseline, improved }
+}

@@ -1,0 +1,33 @@
+import sim
+import tasks
+import ./legacy { Legacy }
+import ./model
+import ./samples { Recipe, sketch_job }
+
+test "both pictures keep every rule" (recipe: Recipe) {
+  job = recipe.job()
+  comparison = Comparison(job)
+  originals = model.tiles(job, job.picture.pixels)
+  for conversion in [comparison.baseline, comparison.improved] {
+    shown = conversion.screen.picture().pixels
+    expect conversion.screen.palette.size <= job.palette_size
+    expect shown.all(color => conversion.screen.palette.has(color))
+    expect conversion.total_error() == model.total_error(job, shown)
+
+    tiles = model.tiles(job, shown)
+    expect tiles.all((_, colors) => Set.of(colors).size <= 2)
+    for lock in job.locks {
+      tile = (lock.columns.first, lock.rows.first)
+      expect tiles.get(tile) == originals.get(tile)
+    }
+  }
+
+  expect comparison.improved.total_error() <= comparison.baseline.total_error()
+}
+
+test "a new picture that measures worse is never accepted" {
+  // The first measurement is the old picture's.
+  Legacy.differences.answer_next([0, 0, 0, 0])
+  sim.allow_panics(1)
+  expect tasks.isolated(() => Comparison(sketch_job("rg bk", 2))) fails tasks.StopReport { .. }
+}

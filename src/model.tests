@@ -1,0 +1,48 @@
+// Slow, plain versions of the rules, for the tests. They share no code with the program.
+import ./job { Job }
+import ./picture { Color }
+
+pub fn difference(a: Color, b: Color) -> Int {
+  var sum = 0
+  for (place, weight) in [(65536, 2), (256, 4), (1, 3)] {
+    sum += weight * (Int(a) / place % 256 - Int(b) / place % 256).pow(2)
+  }
+
+  sum
+}
+
+pub fn total_error(job: Job, shown: [Color]) -> Int {
+  var sum = 0
+  for position, color in shown { sum += difference(job.picture.pixels[position], color) }
+  sum
+}
+
+// Groups a picture's colors by their tiles' columns and rows.
+pub fn tiles(job: Job, pixels: [Color]) -> Map<(Int, Int), List<Color>> {
+  var groups = Map<(Int, Int), List<Color>>()
+  for y in 0..job.picture.height {
+    for x in 0..job.picture.width {
+      tile = (x / job.tiling.tile.width, y / job.tiling.tile.height)
+      groups.get_or_insert(tile, []).push(pixels[y * job.picture.width + x])
+    }
+  }
+
+  groups
+}
+
+// Returns the least error that any picture can have with this palette.
+pub fn least_error(job: Job, palette: [Color]) -> Int {
+  var sum = 0
+  for _, colors in tiles(job, job.picture.pixels) {
+    var least = Int.max_value()
+    for a in palette {
+      for b in palette {
+        least = min(least, colors.sum(color => min(difference(color, a), difference(color, b))))
+      }
+    }
+
+    sum += least
+  }
+
+  sum
+}

@@ -1,0 +1,69 @@
+// Tries every pair of a palette's colors in every tile.
+import ./canvas { Canvas, Swatch, Tile }
+import ./legacy { Difference }
+import ./screen { Pair, Screen }
+
+pub type Palette = List<Frozen<Swatch>>
+
+// A pair for a tile, and the error that the tile would have with it.
+pub data Choice { pair: Pair, error: Int }
+
+// Adds up the lesser of each two differences. The search spends most of its time here.
+simd fn sum_of_lesser(these: [Difference], those: [Difference]) -> Int {
+  require these.size == those.size
+
+  var sum = 0
+  for at in 0..these.size { sum += min(these[at], those[at]) }
+  sum
+}
+
+// Returns a tile's error if each pixel takes the nearer of two colors.
+pub fn tile_error(tile: Tile, first: Swatch, second: Swatch) -> Int {
+  sum_of_lesser(first.differences[tile.start..tile.end], second.differences[tile.start..tile.end])
+}
+
+// Lists each pair once. A color is paired with itself too, for a tile of one color.
+fn choices_for(tile: Tile, palette: Palette) -> List<Choice> {
+  var choices = List<Choice>()
+  for second in 0..palette.size {
+    for first in 0..=second {
+      error = tile_error(tile, palette[first].value, palette[second].value)
+      choices.push(Choice { pair: Pair { first, second }, error })
+    }
+  }
+
+  choices
+}
+
+pub data TilePairs { all: List<Choice>, best: Choice }
+
+fn TilePairs.new(tile: Tile, palette: Palette) -> TilePairs {
+  all = choices_for(tile, palette)
+  best = all.min_by(choice => choice.error) else panic("a palette has at least one color")
+  TilePairs { all, best }
+}
+
+pub type Pairing { pub readonly palette: Palette, pub readonly tiles: List<TilePairs> }
+
+pub fn Pairing.new(canvas: Canvas, take palette: Palette) -> Pairing {
+  tiles = canvas.tiles.map(tile => TilePairs(tile, palette))
+  Pairing { palette, tiles }
+}
+
+// Returns the entry of the pair that's nearer to a pixel.
+pub fn Pairing.nearer(self, pair: Pair, index: Size) -> Size {
+  first = @palette[pair.first].differences[index]
+  second = @palette[pair.second].differences[index]
+  if second < first { pair.second } else { pair.first }
+}
+
+// Draws each tile with the given pair.
+pub fn Pairing.screen(self, canvas: Canvas, take pairs: List<Pair>) -> Screen {
+  shows_second = List.filled_by(canvas.indexes.size, position => {
+    pair = pairs[canvas.tiling.tile_at(position)]
+    @nearer(pair, canvas.indexes[position]) != pair.first
+  })
+
+  palette = @palette.map(swatch => swatch.color)
+  Screen { tiling: canvas.tiling, palette, pairs, shows_second }
+}

@@ -1,0 +1,24 @@
+import ./job { Job }
+import ./model
+import ./picture { Color }
+import ./samples { Recipe, ink, sketch, sketch_job }
+
+fn best_screen(job: Job, colors: [Color]) -> Screen {
+  canvas = Canvas(job)
+  pairing = Pairing(canvas, colors.map(color => canvas.swatch(color)))
+  pairing.screen(canvas, pairing.tiles.map(tile => tile.best.pair))
+}
+
+test "a rare color wins a place if the frequent ones are alike" {
+  screen = best_screen(sketch_job("rp rw", 3), "rpw".bytes.map(ink))
+  expect screen.picture() == sketch("rr rw")
+}
+
+test "the best pairs give the least error that a palette allows" (
+  recipe: Recipe,
+  colors: [Color; 4],
+) {
+  job = recipe.job()
+  shown = best_screen(job, colors).picture().pixels
+  expect model.total_error(job, shown) == model.least_error(job, colors)
+}
