@@ -35,19 +35,52 @@ fn choices_for(tile: Tile, palette: Palette) -> List<Choice> {
   choices
 }
 
-pub data TilePairs { all: List<Choice>, best: Choice }
+// Returns the least error among the choices that don't use an entry, if there are any.
+fn least_error_without(entry: Size, choices: [Choice]) -> Int? {
+  var least: Int? = none
+  for choice in choices {
+    if choice.pair.first != entry and choice.pair.second != entry {
+      least = min(choice.error, least else choice.error)
+    }
+  }
+
+  least
+}
+
+pub type TilePairs {
+  pub readonly all: List<Choice>,
+  pub readonly best: Choice,
+
+  // What the tile would fall back on, if either of its best pair's entries were exchanged.
+  without_first: Int?,
+  without_second: Int?,
+}
 
 fn TilePairs.new(tile: Tile, palette: Palette) -> TilePairs {
   all = choices_for(tile, palette)
   best = all.min_by(choice => choice.error) else panic("a palette has at least one color")
-  TilePairs { all, best }
+  without_first = least_error_without(best.pair.first, all)
+  without_second = least_error_without(best.pair.second, all)
+  TilePairs { all, best, without_first, without_second }
 }
 
-pub type Pairing { pub readonly palette: Palette, pub readonly tiles: List<TilePairs> }
+// Returns the least error that the tile can have without an entry, or none if there's no other.
+pub fn TilePairs.least_without(self, entry: Size) -> Int? {
+  if entry == @best.pair.first { return @without_first }
+  if entry == @best.pair.second { return @without_second }
+  @best.error
+}
+
+pub type Pairing {
+  pub readonly palette: Palette,
+  pub readonly tiles: List<TilePairs>,
+  pub readonly error: Int,  // if each tile takes its best pair
+}
 
 pub fn Pairing.new(canvas: Canvas, take palette: Palette) -> Pairing {
   tiles = canvas.tiles.map(tile => TilePairs(tile, palette))
-  Pairing { palette, tiles }
+  error = tiles.sum(tile => tile.best.error)
+  Pairing { palette, tiles, error }
 }
 
 // Returns the entry of the pair that's nearer to a pixel.
