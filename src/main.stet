@@ -13,7 +13,7 @@ import ./tiling { TileSize }
 data Options {
   picture: cli.File,  // a PPM file
   out: cli.File,  // the folder for the results
-  colors: PaletteSize = 8,  // how many colors the palette holds
+  colors: PaletteSize = 16,  // how many colors the palette holds
   tile: TileSize = TileSize { width: 8, height: 8 },  // a tile's size, in pixels
   locks: List<Lock>,  // keep a tile's exact colors, as in 3,0, or several tiles', as in 0-9,2-3
 }

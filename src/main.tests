@@ -15,9 +15,13 @@ fn refusal(exit_code: u8, message: Str) -> CommandResult {
 test "a picture is converted and its errors are mapped" with scenarios {
   with_tool(() => {
     expect run_command("in.ppm out --colors 3 --tile 2x1")
-      == CommandResult { stdout: "old: total error 282,075\nnew: total error 282,075\n" }
+      == CommandResult { stdout: "old: total error 282,075\nnew: total error 86,303\n" }
     expect read_file("out/old.txt") == "palette 000000 646464 787878\n0 0 2 1 1 2\n"
     expect read_file("out/old-errors.txt") == "     0      0 164025 118050      0      0\n"
+
+    // The second color is the average of red and the two grays.
+    expect read_file("out/new.txt") == "palette 000000 9e4949 ffffff\n0 0 2 1 1 1\n"
+    expect read_file("out/new-errors.txt") == "    0     0     0 56121 11831 18351\n"
   })
 }
 
@@ -25,7 +29,7 @@ test "a locked tile keeps its colors" with scenarios {
   with_tool(() => {
     expect run_command("in.ppm out --colors 3 --tile 2x1 --lock 1,0").exit_code == 0
     expect read_file("out/old.txt") == "palette ffffff ff0000 000000\n2 2 0 1 2 2\n"
-    expect read_file("out/new.txt") == "palette ffffff ff0000 000000\n2 2 0 1 2 2\n"
+    expect read_file("out/new.txt") == "palette ffffff ff0000 373737\n2 2 0 1 2 2\n"
   })
 }
 
