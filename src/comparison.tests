@@ -13,6 +13,7 @@ test "both pictures keep every rule" (recipe: Recipe) {
     expect conversion.screen.palette.size <= job.palette_size
     expect shown.all(color => conversion.screen.palette.has(color))
     expect conversion.total_error() == model.total_error(job, shown)
+    expect conversion.added_edges == model.edges(job, shown)
 
     tiles = model.tiles(job, shown)
     expect tiles.all((_, colors) => Set.of(colors).size <= 2)

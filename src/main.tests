@@ -14,8 +14,8 @@ fn refusal(exit_code: u8, message: Str) -> CommandResult {
 
 test "a picture is converted and its errors are mapped" with scenarios {
   with_tool(() => {
-    expect run_command("in.ppm out --colors 3 --tile 2x1")
-      == CommandResult { stdout: "old: total error 282,075\nnew: total error 86,303\n" }
+    stdout = "old: total error 282,075; tile edges 0\nnew: total error 86,303; tile edges 0\n"
+    expect run_command("in.ppm out --colors 3 --tile 2x1") == CommandResult { stdout }
     expect read_file("out/old.txt") == "palette 000000 646464 787878\n0 0 2 1 1 2\n"
     expect read_file("out/old-errors.txt") == "     0      0 164025 118050      0      0\n"
 

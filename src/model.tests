@@ -46,3 +46,26 @@ pub fn least_error(job: Job, palette: [Color]) -> Int {
 
   sum
 }
+
+// Adds up the contrast that `shown` adds between neighboring pixels of different tiles.
+pub fn edges(job: Job, shown: [Color]) -> Int {
+  width = job.picture.width
+  tile = job.tiling.tile
+  var sum = 0
+  for y in 0..job.picture.height {
+    for x in 0..width {
+      for (next_x, next_y) in [(x + 1, y), (x, y + 1)] {
+        if next_x == width or next_y == job.picture.height { continue }
+        if x / tile.width == next_x / tile.width and y / tile.height == next_y / tile.height {
+          continue
+        }
+
+        (a, b) = (y * width + x, next_y * width + next_x)
+        original = difference(job.picture.pixels[a], job.picture.pixels[b])
+        sum += max(difference(shown[a], shown[b]) - original, 0)
+      }
+    }
+  }
+
+  sum
+}

@@ -13,7 +13,8 @@ pub fn summary(comparison: Comparison) -> Text {
 }
 
 fn summary_line(label: Str, conversion: Conversion) -> Text {
-  "{label}: total error {conversion.total_error().with_commas()}"
+  error = conversion.total_error().with_commas()
+  "{label}: total error {error}; tile edges {conversion.added_edges.with_commas()}"
 }
 
 pub fn outputs(comparison: Comparison) -> List<Output> {
