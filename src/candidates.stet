@@ -9,13 +9,14 @@ pub fn cell_averages(original: Picture) -> List<Color> {
     Int(red) / 32 * 64 + Int(green) / 32 * 8 + Int(blue) / 32
   })
 
-  averages(original.pixels, cells)
+  averages(original.pixels, cells).map(average => average.color)
 }
 
+pub data Average { group: Int, color: Color }
 data Total { count: Int = 0, sums: [Int; 3] = [0; 3] }
 
 // `groups` has a number for each color. Returns each group's average, with the largest group first.
-pub fn averages(colors: [Color], groups: [Int]) -> List<Color> {
+pub fn averages(colors: [Color], groups: [Int]) -> List<Average> {
   require colors.size == groups.size
 
   var totals = Map<Int, Total>()
@@ -25,7 +26,8 @@ pub fn averages(colors: [Color], groups: [Int]) -> List<Color> {
     for channel, value in channels(color) { total.sums[channel] += value }
   }
 
-  totals.values().sorted_by(total => -total.count).map(total => total.average())
+  largest_first = totals.entry_list().sorted_by(entry => -entry.value.count)
+  largest_first.map(entry => Average { group: entry.key, color: entry.value.average() })
 }
 
 fn Total.average(self) -> Color {
@@ -33,7 +35,8 @@ fn Total.average(self) -> Color {
   rgb(rounded[0], rounded[1], rounded[2])
 }
 
-expect averages([0x0000ff, 0x102030, 0x112232], [7, 3, 3]) == [0x112131, 0x0000ff]
+expect averages([0x0000ff, 0x102030, 0x112232], [7, 3, 3])
+  == [Average { group: 3, color: 0x112131 }, Average { group: 7, color: 0x0000ff }]
 
 expect cell_averages(Picture { width: 3, height: 1, pixels: [0x200000, 0x1f0000, 0x010000] })
   == [0x100000, 0x200000]

@@ -1,12 +1,16 @@
 // A job's pixels, rearranged for the search so that each tile's are side by side. A pixel's place
 // in this order is its index, as opposed to its position in the picture.
+import ./edges
 import ./job { Job }
 import ./legacy { Difference, Legacy }
 import ./picture { Color }
 import ./tiling { Tiling }
 
+// The indexes of a pixel in a tile and of its neighbor in another, and how much they differ.
+pub data Seam { inside: Size, outside: Size, original: Difference }
+
 // Its pixels have the indexes `start..end`.
-pub data Tile { start: Size, end: Size, is_locked: Bool } where start <= end
+pub data Tile { start: Size, end: Size, is_locked: Bool, seams: List<Seam> = [] } where start <= end
 
 pub type Canvas {
   pub readonly tiling: Tiling,
@@ -26,6 +30,15 @@ pub fn Canvas.new(job: Job) -> Canvas {
     }
 
     tiles.push(Tile { start, end: pixels.size, is_locked: job.is_locked(positions[0]) })
+  }
+
+  borders = edges.borders(job.tiling)
+  for at, original in edges.contrasts(job.picture.pixels, borders) {
+    border = borders[at]
+    for (inside, outside) in [(border.before, border.after), (border.after, border.before)] {
+      seam = Seam { inside: indexes[inside], outside: indexes[outside], original }
+      tiles[job.tiling.tile_at(inside)].seams.push(seam)
+    }
   }
 
   Canvas { tiling: job.tiling, tiles, pixels, indexes }

@@ -1,5 +1,6 @@
 // Both converters' pictures. Whatever the C or the search does, a Comparison keeps the rules.
 import ./conversion { Conversion }
+import ./draft { EdgeWeight }
 import ./job { Job }
 import ./legacy
 import ./search
@@ -15,9 +16,9 @@ pub type Comparison {
   // **Rule 4.** The new picture's total error is no more than the old one's.
   claim @improved.errors.sum() <= @baseline.errors.sum()
 
-pub fn Comparison.new(take job: Job) -> Comparison {
+pub fn Comparison.new(take job: Job, edge_weight: EdgeWeight) -> Comparison {
   baseline = Conversion.measure(job, legacy.convert(job))
-  improved = Conversion.measure(job, search.improve(job, baseline))
+  improved = Conversion.measure(job, search.improve(job, baseline, edge_weight))
   if improved.total_error() > baseline.total_error() {
     panic("the search did worse than the old converter")
   }

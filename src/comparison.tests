@@ -4,9 +4,9 @@ import ./legacy { Legacy }
 import ./model
 import ./samples { Recipe, sketch_job }
 
-test "both pictures keep every rule" (recipe: Recipe) {
+test "both pictures keep every rule" (recipe: Recipe, edge_weight: EdgeWeight) {
   job = recipe.job()
-  comparison = Comparison(job)
+  comparison = Comparison(job, edge_weight)
   originals = model.tiles(job, job.picture.pixels)
   for conversion in [comparison.baseline, comparison.improved] {
     shown = conversion.screen.picture().pixels
@@ -30,5 +30,5 @@ test "a new picture that measures worse is never accepted" {
   // The first measurement is the old picture's.
   Legacy.differences.answer_next([0, 0, 0, 0])
   sim.allow_panics(1)
-  expect tasks.isolated(() => Comparison(sketch_job("rg bk", 2))) fails tasks.StopReport { .. }
+  expect tasks.isolated(() => Comparison(sketch_job("rg bk", 2), 0)) fails tasks.StopReport { .. }
 }

@@ -33,7 +33,7 @@ pub fn best_exchange(job: Job, canvas: Canvas, pairing: Pairing, newcomer: Swatc
 }
 
 // A locked color has to stay, and the palette can only grow to the display's limit.
-fn is_open(job: Job, palette: Palette, entry: Size) -> Bool {
+pub fn is_open(job: Job, palette: Palette, entry: Size) -> Bool {
   match palette.get(entry) {
     some(swatch) => not job.locked_colors.has(swatch.color)
     none => palette.size < job.palette_size
@@ -63,8 +63,7 @@ fn Partners.least_without(self, entry: Size) -> Int {
   if @best == entry { @next_least } else { @least }
 }
 
-// Returns the palette after the exchange.
-pub fn Exchange.apply(self, take palette: Palette, take newcomer: Frozen<Swatch>) -> Palette {
-  if @entry < palette.size { palette[@entry] = newcomer } else { palette.push(newcomer) }
+pub fn exchanged(take palette: Palette, entry: Size, take newcomer: Frozen<Swatch>) -> Palette {
+  if entry == palette.size { palette.push(newcomer) } else { palette[entry] = newcomer }
   palette
 }

@@ -1,9 +1,10 @@
-// two-colors PICTURE OUT [--colors N] [--tile WxH] [--lock COLUMN,ROW]...
+// two-colors PICTURE OUT [--colors N] [--tile WxH] [--edges PERCENT] [--lock COLUMN,ROW]...
 //
 // Reads a picture, converts it in the old way and the new, and saves the results in the folder OUT.
 import cli
 import io
 import ./comparison { Comparison }
+import ./draft { EdgeWeight }
 import ./job { BadLock, Job, Lock, PaletteSize }
 import ./ppm
 import ./report { Output }
@@ -15,6 +16,7 @@ data Options {
   out: cli.File,  // the folder for the results
   colors: PaletteSize = 16,  // how many colors the palette holds
   tile: TileSize = TileSize { width: 8, height: 8 },  // a tile's size, in pixels
+  edges: EdgeWeight = 50,  // how much visible tile edges count, beside the error
   locks: List<Lock>,  // keep a tile's exact colors, as in 3,0, or several tiles', as in 0-9,2-3
 }
 
@@ -23,6 +25,7 @@ Options is cli.Cli {
   out as "OUT",
   colors as "--colors N",
   tile as "--tile WxH",
+  edges as "--edges PERCENT",
   locks as "--lock COLUMN,ROW"
 }
 
@@ -45,7 +48,7 @@ fn save(outputs: [Output], folder: Path, original: Path) {
 fn run(options: Options) {
   picture = ppm.decode(io.read(options.picture.path()))
   job = Job(picture, options.tile, options.colors, options.locks)
-  comparison = Comparison(job)
+  comparison = Comparison(job, options.edges)
   save(report.outputs(comparison), options.out.path(), options.picture.path())
   Console.print(report.summary(comparison))
 }

@@ -33,6 +33,23 @@ test "a locked tile keeps its colors" with scenarios {
   })
 }
 
+test "edges are softened only with error that the new picture has saved" with scenarios {
+  with_tool(() => {
+    // Each pixel is a tile, and the two locks fix the palette. Blue 11 is nearer to 20 than to 0.
+    write_file("blues.ppm", "P3 4 1 255  0 0 20  0 0 0  0 0 11  0 0 0")
+    expect run_command("blues.ppm out --colors 2 --tile 1x1 --lock 0-1,0 --edges 10000").stdout
+      == "old: total error 243; tile edges 1,674\nnew: total error 243; tile edges 1,674\n"
+
+    // With 0 no longer locked, a better color for its entry leaves error to spare.
+    write_file("blues.ppm", "P3 6 1 255  0 0 20  0 0 0  0 0 4  0 0 13  0 0 5  0 0 6")
+    command = "blues.ppm out --colors 2 --tile 1x1 --lock 0,0"
+    expect run_command("{command} --edges 0").exit_code == 0
+    expect read_file("out/new.txt") == "palette 000014 000004\n0 1 1 0 1 1\n"
+    expect run_command(command).exit_code == 0
+    expect read_file("out/new.txt") == "palette 000014 000006\n0 1 1 1 1 1\n"
+  })
+}
+
 test "a lock that can't be kept is refused, and nothing is written" with scenarios {
   with_tool(() => {
     expect run_command("in.ppm out --lock 0,0")
@@ -51,7 +68,7 @@ test "bad files and options are refused" with scenarios {
     expect run_command("short.ppm out") == refusal(1, "short.ppm: it ends before its last pixel")
     expect run_command("x out") == refusal(2, "\"x\": no such file or folder")
     expect run_command("in.ppm short.ppm").exit_code == 2
-    for option in ["--colors 1", "--tile 0x8", "--lock 1"] {
+    for option in ["--colors 1", "--tile 0x8", "--lock 1", "--edges -1", "--edges 10001"] {
       expect run_command("in.ppm out {option}").exit_code == 2
     }
 

@@ -1,9 +1,10 @@
 // The new converter. It alternates between exchanging one of the palette's colors and choosing
-// every tile's pair again.
+// every tile's pair again, and keeps the result if the error and the edges together are less.
 import ./candidates { averages, cell_averages }
-import ./canvas { Canvas }
+import ./canvas { Canvas, Swatch }
 import ./conversion { Conversion }
-import ./exchange { best_exchange }
+import ./draft { Draft, EdgeWeight, Goal }
+import ./exchange { best_exchange, exchanged, is_open }
 import ./job { Job }
 import ./pairing { Pairing }
 import ./screen { Screen }
@@ -11,26 +12,58 @@ import ./screen { Screen }
 // The search ends after a round that gains no more than one part in this many.
 const least_gain = 1000
 
-// It starts from the old converter's palette. Each tile's old pair is then among those that it
-// tries, so no tile can come out worse.
-pub fn improve(job: Job, baseline: Conversion) -> Screen {
+pub fn improve(job: Job, baseline: Conversion, edge_weight: EdgeWeight) -> Screen {
   canvas = Canvas(job)
-  var best = Pairing(canvas, baseline.screen.palette.map(color => canvas.swatch(color)))
+  goal = Goal { edge_weight, ceiling: baseline.total_error() }
+
+  // With the old palette, each tile's old pair is among those that are tried. So the search starts
+  // at or under the ceiling.
+  start = Pairing(canvas, baseline.screen.palette.map(color => canvas.swatch(color)))
+  var search = Search(canvas, start, goal)
   loop {
-    before = best.error
-
-    // The average of the pixels that an entry stands for is often a slightly better color for it.
-    refinements = averages(job.picture.pixels, best_screen(canvas, best).entries())
-    for color in refinements + cell_averages(job.picture) {
-      newcomer = canvas.swatch(color)
-      exchange = best_exchange(job, canvas, best, newcomer.value) else continue
-      best = Pairing(canvas, exchange.apply(best.palette, newcomer))
-    }
-
-    if before - best.error <= before / least_gain { return best_screen(canvas, best) }
+    before = search.score
+    search.refine_entries(job)
+    search.offer_colors(job)
+    if before - search.score <= before / least_gain { return search.screen() }
   }
 }
 
-fn best_screen(canvas: Canvas, pairing: Pairing) -> Screen {
-  pairing.screen(canvas, pairing.tiles.map(tile => tile.best.pair))
+type Search { canvas: Canvas, goal: Goal, best: Draft, score: Int }
+
+fn Search.new(take canvas: Canvas, take start: Pairing, goal: Goal) -> Search {
+  best = Draft(canvas, start, goal)
+  score = best.score(canvas, goal)
+  Search { canvas, goal, best, score }
+}
+
+fn Search.screen(self) -> Screen { @best.screen(@canvas) }
+
+// Tries each entry as the average of the pixels that show it. This is how the palette follows the
+// pairs that were chosen for their edges.
+fn Search.refine_entries(edit self, job: Job) {
+  for average in averages(job.picture.pixels, @screen().entries()) {
+    if is_open(job, @best.pairing.palette, average.group) {
+      @try_exchange(average.group, @canvas.swatch(average.color))
+    }
+  }
+}
+
+// Edges are slow to weigh, so each color is only tried where it would lower the error most.
+fn Search.offer_colors(edit self, job: Job) {
+  blends = averages(job.picture.pixels, @screen().entries()).map(average => average.color)
+  for color in blends + cell_averages(job.picture) {
+    newcomer = @canvas.swatch(color)
+    exchange = best_exchange(job, @canvas, @best.pairing, newcomer.value) else continue
+    @try_exchange(exchange.entry, newcomer)
+  }
+}
+
+fn Search.try_exchange(edit self, entry: Size, take newcomer: Frozen<Swatch>) {
+  pairing = Pairing(@canvas, exchanged(@best.pairing.palette, entry, newcomer))
+  trial = Draft(@canvas, pairing, @goal)
+  score = trial.score(@canvas, @goal)
+  if score < @score and trial.error() <= @goal.ceiling {
+    @best = trial
+    @score = score
+  }
 }

@@ -3,7 +3,7 @@ import ./picture { Picture }
 import ./samples { lock_at, sketch, sketch_job }
 
 fn improved(job: Job) -> Picture {
-  improve(job, Conversion.measure(job, legacy.convert(job))).picture()
+  improve(job, Conversion.measure(job, legacy.convert(job)), 0).picture()
 }
 
 test "a rare color gets an entry when two frequent ones can share" {

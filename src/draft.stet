@@ -1,0 +1,97 @@
+// Chooses the tiles' pairs for one palette, accepting a little more error for less visible edges.
+import ./canvas { Canvas, Seam, Tile }
+import ./edges { added_contrast }
+import ./legacy { Difference, Legacy }
+import ./pairing { Choice, Pairing }
+import ./screen { Screen }
+
+// How much the edges count beside the error, in percent. The bound keeps scores within an Int.
+pub type EdgeWeight = Int where 0 <= it <= 10_000, "must be from 0 to 10000"
+
+// The search lowers the score, and never lets the error rise above the ceiling.
+pub data Goal { edge_weight: EdgeWeight, ceiling: Int }
+
+fn Goal.score(self, error: Int, edges: Int) -> Int { 100 * error + @edge_weight * edges }
+
+pub type Draft {
+  pub readonly pairing: Pairing,
+  choices: List<Choice>,              // by tile
+  entries: List<Size>,                // what each pixel shows, by index
+  contrasts: List<List<Difference>>,  // between each two entries
+}
+
+pub fn Draft.error(self) -> Int { @choices.sum(choice => choice.error) }
+
+// Starts each tile on its best pair, and then reconsiders them in turn until none changes. That has
+// to happen, since each change lowers the whole picture's score.
+pub fn Draft.new(canvas: Canvas, take pairing: Pairing, goal: Goal) -> Draft {
+  colors = pairing.palette.map(swatch => swatch.color)
+  contrasts = colors.map(color => Legacy.differences_from(color, colors))
+  choices = pairing.tiles.map(tile => tile.best)
+  entries = List<Size>.filled(canvas.pixels.size, 0)
+  var draft = Draft { pairing, choices, entries, contrasts }
+  for number, tile in canvas.tiles { draft.paint(number, tile) }
+
+  while draft.soften_edges(canvas, goal) {}
+  draft
+}
+
+// Goes once through the unlocked tiles, and returns whether any changed.
+fn Draft.soften_edges(edit self, canvas: Canvas, goal: Goal) -> Bool {
+  var has_changed = false, spare_error = goal.ceiling - @error()
+  for number, tile in canvas.tiles {
+    if tile.is_locked { continue }
+    current = @choices[number]
+    choice = @better_choice(number, tile, goal, current.error + spare_error) else continue
+    spare_error -= choice.error - current.error
+    @choices[number] = choice
+    @paint(number, tile)
+    has_changed = true
+  }
+
+  has_changed
+}
+
+// Returns the pair that scores best beside the tile's neighbors, unless it has that one already.
+fn Draft.better_choice(self, number: Size, tile: Tile, goal: Goal, max_error: Int) -> Choice? {
+  var better: Choice? = none, least = @tile_score(tile, @choices[number], goal)
+  for choice in @pairing.tiles[number].all {
+    // Most pairs lose by their error alone, which saves adding up their edges.
+    if choice.error > max_error or goal.score(choice.error, 0) >= least { continue }
+    score = @tile_score(tile, choice, goal)
+    if score < least {
+      better = choice
+      least = score
+    }
+  }
+
+  better
+}
+
+fn Draft.tile_score(self, tile: Tile, choice: Choice, goal: Goal) -> Int {
+  edges = tile.seams.sum(seam => @edge_at(seam, @pairing.nearer(choice.pair, seam.inside)))
+  goal.score(choice.error, edges)
+}
+
+// Returns the contrast that's added at a seam if its inside pixel shows this entry.
+fn Draft.edge_at(self, seam: Seam, entry: Size) -> Int {
+  added_contrast(seam.original, @contrasts[entry][@entries[seam.outside]])
+}
+
+fn Draft.paint(edit self, number: Size, tile: Tile) {
+  pair = @choices[number].pair
+  for index in tile.start..tile.end { @entries[index] = @pairing.nearer(pair, index) }
+}
+
+pub fn Draft.score(self, canvas: Canvas, goal: Goal) -> Int {
+  // Each border is a seam of both its tiles.
+  edges_twice = canvas.tiles.sum(tile => {
+    tile.seams.sum(seam => @edge_at(seam, @entries[seam.inside]))
+  })
+
+  goal.score(@error(), edges_twice / 2)
+}
+
+pub fn Draft.screen(self, canvas: Canvas) -> Screen {
+  @pairing.screen(canvas, @choices.map(choice => choice.pair))
+}
