@@ -25,21 +25,36 @@ pub fn Draft.error(self) -> Int { @choices.sum(choice => choice.error) }
 // Starts each tile on its best pair, and then reconsiders them in turn until none changes. That has
 // to happen, since each change lowers the whole picture's score.
 pub fn Draft.new(canvas: Canvas, take pairing: Pairing, goal: Goal) -> Draft {
+  claim if old pairing.error <= goal.ceiling { result.error() <= goal.ceiling }
+
   colors = pairing.palette.map(swatch => swatch.color)
   contrasts = colors.map(color => Legacy.differences_from(color, colors))
   choices = pairing.tiles.map(tile => tile.best)
   entries = List<Size>.filled(canvas.pixels.size, 0)
   var draft = Draft { pairing, choices, entries, contrasts }
-  for number, tile in canvas.tiles { draft.paint(number, tile) }
+  for number, tile in canvas.tiles {
+    invariant draft.choices.sum(choice => choice.error) == old pairing.error
 
-  while draft.soften_edges(canvas, goal) {}
+    draft.paint(number, tile)
+  }
+
+  while draft.soften_edges(canvas, goal) {
+    invariant if old pairing.error <= goal.ceiling {
+      draft.choices.sum(choice => choice.error) <= goal.ceiling
+    }
+  }
+
   draft
 }
 
 // Goes once through the unlocked tiles, and returns whether any changed.
 fn Draft.soften_edges(edit self, canvas: Canvas, goal: Goal) -> Bool {
+  claim if old @error() <= goal.ceiling { @error() <= goal.ceiling }
+
   var has_changed = false, spare_error = goal.ceiling - @error()
   for number, tile in canvas.tiles {
+    invariant spare_error == goal.ceiling - @choices.sum(choice => choice.error)
+
     if tile.is_locked { continue }
     current = @choices[number]
     choice = @better_choice(number, tile, goal, current.error + spare_error) else continue
@@ -54,6 +69,8 @@ fn Draft.soften_edges(edit self, canvas: Canvas, goal: Goal) -> Bool {
 
 // Returns the pair that scores best beside the tile's neighbors, unless it has that one already.
 fn Draft.better_choice(self, number: Size, tile: Tile, goal: Goal, max_error: Int) -> Choice? {
+  claim if result is some(choice) { choice.error <= max_error }
+
   var better: Choice? = none, least = @tile_score(tile, @choices[number], goal)
   for choice in @pairing.tiles[number].all {
     // Most pairs lose by their error alone, which saves adding up their edges.

@@ -8,25 +8,77 @@ pub type Palette = List<Frozen<Swatch>>
 // A pair for a tile, and the error that the tile would have with it.
 pub data Choice { pair: Pair, error: Int }
 
+spec fn lesser_sum(these: [Difference], those: [Difference]) -> Int {
+  range_list(0, these.size).sum(at => min(these.get(at) else 0, those.get(at) else 0))
+}
+
 // Adds up the lesser of each two differences. The search spends most of its time here.
 simd fn sum_of_lesser(these: [Difference], those: [Difference]) -> Int {
   require these.size == those.size
+  claim result == lesser_sum(these, those)
 
   var sum = 0
-  for at in 0..these.size { sum += min(these[at], those[at]) }
+  for at in 0..these.size {
+    invariant sum == range_list(0, at).sum(i => min(these.get(i) else 0, those.get(i) else 0))
+
+    sum += min(these[at], those[at])
+  }
+
   sum
+}
+
+spec fn exact_error(tile: Tile, first: Swatch, second: Swatch) -> Int {
+  if tile.end > min(first.differences.size, second.differences.size) { return 0 }
+  lesser_sum(first.differences[tile.start..tile.end], second.differences[tile.start..tile.end])
+}
+
+// The pair is from the palette, and the error is that pair's.
+spec fn is_accurate(choice: Choice, tile: Tile, palette: Palette) -> Bool {
+  choice.pair.first <= choice.pair.second < palette.size
+    and choice.error
+      == exact_error(tile, palette[choice.pair.first].value, palette[choice.pair.second].value)
+}
+
+// No two of the palette's colors would give the tile less error.
+spec fn is_best(choice: Choice, tile: Tile, palette: Palette) -> Bool {
+  is_accurate(choice, tile, palette) and every b in 0..palette.size {
+    every a in 0..=b {
+      choice.error <= exact_error(tile, palette[a].value, palette[b].value)
+    }
+  }
+}
+
+spec fn lists(choices: [Choice], first: Int, second: Int) -> Bool {
+  any choice in choices { choice.pair.first == first and choice.pair.second == second }
 }
 
 // Returns a tile's error if each pixel takes the nearer of two colors.
 pub fn tile_error(tile: Tile, first: Swatch, second: Swatch) -> Int {
+  claim result == exact_error(tile, first, second)
+
   sum_of_lesser(first.differences[tile.start..tile.end], second.differences[tile.start..tile.end])
 }
 
 // Lists each pair once. A color is paired with itself too, for a tile of one color.
 fn choices_for(tile: Tile, palette: Palette) -> List<Choice> {
+  claim every choice in result { is_accurate(choice, tile, palette) }
+  claim every b in 0..palette.size {
+    every a in 0..=b { lists(result, a, b) }
+  }
+
   var choices = List<Choice>()
   for second in 0..palette.size {
-    for first in 0..=second {
+    invariant every b in 0..second {
+      every a in 0..=b { lists(choices, a, b) }
+    }
+
+    for first in 0..second + 1 {
+      invariant every b in 0..second {
+        every a in 0..=b { lists(choices, a, b) }
+      }
+
+      invariant every a in 0..first { lists(choices, a, second) }
+
       error = tile_error(tile, palette[first].value, palette[second].value)
       choices.push(Choice { pair: Pair { first, second }, error })
     }
@@ -57,6 +109,8 @@ pub type TilePairs {
 }
 
 fn TilePairs.new(tile: Tile, palette: Palette) -> TilePairs {
+  claim is_best(result.best, tile, palette)
+
   all = choices_for(tile, palette)
   best = all.min_by(choice => choice.error) else panic("a palette has at least one color")
   without_first = least_error_without(best.pair.first, all)
@@ -76,8 +130,14 @@ pub type Pairing {
   pub readonly tiles: List<TilePairs>,
   pub readonly error: Int,  // if each tile takes its best pair
 }
+  claim @error == @tiles.sum(tile => tile.best.error)
 
 pub fn Pairing.new(canvas: Canvas, take palette: Palette) -> Pairing {
+  claim result.palette == old palette and result.tiles.size == canvas.tiles.size
+  claim every number, tile in canvas.tiles {
+    is_best(result.tiles[number].best, tile, result.palette)
+  }
+
   tiles = canvas.tiles.map(tile => TilePairs(tile, palette))
   error = tiles.sum(tile => tile.best.error)
   Pairing { palette, tiles, error }

@@ -59,6 +59,9 @@ fn Search.offer_colors(edit self, job: Job) {
 }
 
 fn Search.try_exchange(edit self, entry: Size, take newcomer: Frozen<Swatch>) {
+  claim if old @best.error() <= @goal.ceiling { @best.error() <= @goal.ceiling }
+  claim @goal == old @goal and @score <= old @score
+
   pairing = Pairing(@canvas, exchanged(@best.pairing.palette, entry, newcomer))
   trial = Draft(@canvas, pairing, @goal)
   score = trial.score(@canvas, @goal)
