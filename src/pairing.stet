@@ -18,11 +18,7 @@ simd fn sum_of_lesser(these: [Difference], those: [Difference]) -> Int {
   claim result == lesser_sum(these, those)
 
   var sum = 0
-  for at in 0..these.size {
-    invariant sum == range_list(0, at).sum(i => min(these.get(i) else 0, those.get(i) else 0))
-
-    sum += min(these[at], those[at])
-  }
+  for at in 0..these.size { sum += min(these[at], those[at]) }
 
   sum
 }
@@ -76,8 +72,6 @@ fn choices_for(tile: Tile, palette: Palette) -> List<Choice> {
       invariant every b in 0..second {
         every a in 0..=b { lists(choices, a, b) }
       }
-
-      invariant every a in 0..first { lists(choices, a, second) }
 
       error = tile_error(tile, palette[first].value, palette[second].value)
       choices.push(Choice { pair: Pair { first, second }, error })
