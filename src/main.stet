@@ -42,6 +42,8 @@ fn save(outputs: [Output], folder: Path, original: Path) {
     }
   }
 
+  // If this run is cut short, its grids mustn't be left beside an earlier run's error maps.
+  for output in outputs { io.remove("{folder}/{output.name}") }
   for output in outputs { io.save("{folder}/{output.name}", output.contents) }
 }
 

@@ -85,6 +85,28 @@ test "the original is never overwritten" with scenarios {
   })
 }
 
+test "a run that's cut short never leaves its files beside an earlier run's" with scenarios {
+  with_tool(() => {
+    names = ["old.txt", "old-errors.txt", "new.txt", "new-errors.txt"]
+    expect run_command("in.ppm out --colors 2").exit_code == 0
+    earlier = names.map(name => read_file("out/{name}"))
+
+    var exit_code: Int? = none
+    simulate(() => {
+      exit_code = run_command("in.ppm out --colors 3 --tile 2x1").exit_code
+    })
+
+    left = names.map(name => read_file("out/{name}"))
+
+    expect run_command("in.ppm whole --colors 3 --tile 2x1").exit_code == 0
+    later = names.map(name => read_file("whole/{name}"))
+    expect left.all(file => file is none or earlier.has(file))
+      or left.all(file => file is none or later.has(file))
+    if exit_code == 0 { expect left == later }
+    expect read_file("in.ppm") == stripes
+  })
+}
+
 test "two runs into one folder act as if one ran after the other" with scenarios {
   with_tool(() => check_concurrent("in.ppm out --colors 2", "in.ppm out --tile 2x1"))
 }
