@@ -1,0 +1,71 @@
+#!/usr/bin/env python3
+# Runs the built program, $PROGRAM, on full-size pictures, and checks the rules from its files alone.
+import os
+import random
+import re
+import subprocess
+from pathlib import Path
+
+
+def read_ppm(path):
+    _, size, _, data = Path(path).read_bytes().split(b"\n", 3)
+    return int(size.split()[0]), list(zip(data[0::3], data[1::3], data[2::3]))
+
+
+def read_grid(lines, width):
+    rows = [[int(word) for word in line.split()] for line in lines]
+    assert all(len(row) == width for row in rows)
+    return [number for row in rows for number in row]
+
+
+def difference(a, b):
+    return 2 * (a[0] - b[0]) ** 2 + 4 * (a[1] - b[1]) ** 2 + 3 * (a[2] - b[2]) ** 2
+
+
+def check(picture, colors=16, tile=(8, 8), edges=50, locked=()):
+    """Returns the total error and the tile edges that were printed, under "old" and "new"."""
+    command = [os.environ["PROGRAM"], str(picture), "out", f"--colors={colors}", f"--edges={edges}"]
+    command += [f"--tile={tile[0]}x{tile[1]}"] + [f"--lock={x},{y}" for x, y in locked]
+    printed = subprocess.check_output(command, text=True).replace(",", "")
+    lines = re.findall(r"(\w+): total error (\d+); tile edges (\d+)\n", printed)
+    totals = {name: (int(error), int(added)) for name, error, added in lines}
+
+    width, original = read_ppm(picture)
+    for name in ["old", "new"]:
+        header, *rows = Path(f"out/{name}.txt").read_text().splitlines()
+        palette = [tuple(bytes.fromhex(word)) for word in header.split()[1:]]
+        shown = [palette[entry] for entry in read_grid(rows, width)]
+        assert len(palette) <= colors and len(shown) == len(original)
+        assert read_ppm(f"out/{name}.ppm") == (width, shown)
+
+        tiles = {}
+        for position, color in enumerate(shown):
+            place = (position % width // tile[0], position // width // tile[1])
+            tiles.setdefault(place, set()).add(color)
+            assert place not in locked or color == original[position]
+        assert all(len(used) <= 2 for used in tiles.values())
+
+        errors = read_grid(Path(f"out/{name}-errors.txt").read_text().splitlines(), width)
+        assert errors == list(map(difference, original, shown))
+        assert sum(errors) == totals[name][0]
+        _, heat = read_ppm(f"out/{name}-errors.ppm")
+        assert [color == (0, 0, 0) for color in heat] == [error == 0 for error in errors]
+
+    assert totals["new"][0] <= totals["old"][0]
+    return totals
+
+
+harbor = Path(__file__).resolve().parent.parent / "demo" / "harbor.ppm"
+badge = [(37, 23), (38, 23), (39, 23)]
+plain = check(harbor, edges=0, locked=badge)
+softened = check(harbor, locked=badge)
+assert softened["new"][0] < softened["old"][0] / 2, softened
+assert softened["new"][1] < plain["new"][1], (softened, plain)
+
+# What the display can already show comes back as it was.
+os.rename("out/new.ppm", "fitted.ppm")
+assert check("fitted.ppm") == {"old": (0, 0), "new": (0, 0)}
+
+# In noise nearly every pixel has its own color. These tiles don't divide the picture evenly.
+Path("noise.ppm").write_bytes(b"P6\n640 480\n255\n" + random.Random(1).randbytes(640 * 480 * 3))
+check("noise.ppm", colors=8, tile=(7, 9))
