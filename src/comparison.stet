@@ -17,6 +17,8 @@ pub type Comparison {
   claim @improved.errors.sum() <= @baseline.errors.sum()
 
 pub fn Comparison.new(take job: Job, edge_weight: EdgeWeight) -> Comparison {
+  claim result.job == old job
+
   baseline = Conversion.measure(job, legacy.convert(job))
   improved = Conversion.measure(job, search.improve(job, baseline, edge_weight))
   if improved.total_error() > baseline.total_error() {
