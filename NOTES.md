@@ -23,3 +23,22 @@
    measure.
 5. The grids, the error maps and the totals all describe the same two pictures.
 6. My original picture is never overwritten.
+
+## Other rules
+- The same picture and options always give the same files.
+- A picture's size needn't be a multiple of the tile's. Tiles at the right and the bottom are cut
+  short.
+- Samples are rounded to 8 bits as they're read, and a locked tile keeps those rounded colors.
+- A file with anything but blanks and comments after its last pixel is refused.
+- The old converter counts exact colors. A tie for the palette goes to the lower RGB number, and a
+  tie in a tile to the earlier entry.
+- The new palette may have colors that the original doesn't. It may have fewer entries than
+  `--colors`, or one that no pixel shows. Locked colors come first in both palettes.
+- Each pixel shows the nearer of its tile's two colors. There's no dithering.
+- Edges are only softened with error that the new picture has saved, so a picture that the display
+  can already show comes back unchanged. The new picture's edges may still add up to more than the
+  old one's.
+- The search ends after a round of exchanges that lowers its score by 0.1% or less.
+- A run replaces the eight files in its folder, and leaves any others alone. If it's cut short, some
+  of the eight may be missing, but those that are there come from one run. Two runs take turns.
+- If the original is one of those eight files, the run is refused, with exit code 2.
