@@ -47,8 +47,8 @@ and over a gigabyte.
 
 ## What's proved
 - In both pictures, no tile has more than two colors, and every color is from that picture's palette.
-- Given the C module's differences, the pair that a tile starts from has the least error of any in
-  the palette.
+- Given the C module's differences, the pair that's found as a tile's best, before edges are weighed,
+  has the least error of any in the palette.
 - Once the search's own count of the error is within the old converter's total, neither softening
   edges nor exchanging a color takes it over.
 
