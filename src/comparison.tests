@@ -11,16 +11,14 @@ test "both pictures keep every rule" (recipe: Recipe, edge_weight: EdgeWeight) {
   for conversion in [comparison.baseline, comparison.improved] {
     shown = conversion.screen.picture().pixels
     expect conversion.screen.palette.size <= job.palette_size
+    expect conversion.screen.palette.first_items(job.locked_colors.size) == job.locked_colors
     expect shown.all(color => conversion.screen.palette.has(color))
     expect conversion.total_error() == model.total_error(job, shown)
     expect conversion.added_edges == model.edges(job, shown)
 
     tiles = model.tiles(job, shown)
     expect tiles.all((_, colors) => Set.of(colors).size <= 2)
-    for lock in job.locks {
-      tile = (lock.columns.first, lock.rows.first)
-      expect tiles.get(tile) == originals.get(tile)
-    }
+    for tile in model.locked_tiles(job.locks) { expect tiles.get(tile) == originals.get(tile) }
   }
 
   expect comparison.improved.total_error() <= comparison.baseline.total_error()

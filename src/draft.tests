@@ -36,11 +36,12 @@ test "a locked tile doesn't yield to a neighbor, at any weight" {
 
 test "the score is the picture's, and no unlocked tile could lower it with another pair" (
   recipe: Recipe,
-  colors: [Color; 3],
+  drawn: [Color; 3],
   edge_weight: EdgeWeight,
   spare_error: u16,
 ) {
   job = recipe.job()
+  colors = drawn.map(color => recipe.shades.fit(color))
   canvas = Canvas(job)
   goal = Goal { edge_weight, ceiling: model.least_error(job, colors) + 16 * Int(spare_error) }
   draft = draft_for(canvas, colors, goal)

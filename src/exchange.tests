@@ -22,11 +22,13 @@ test "a palette with room grows" {
 
 test "it finds what trying each exchange in full would" (
   recipe: Recipe,
-  extra: [Color; 5],
+  drawn: [Color; 8],
   count: u8,
-  newcomer: Color,
+  drawn_newcomer: Color,
 ) {
   job = recipe.job()
+  extra = drawn.map(color => recipe.shades.fit(color))
+  newcomer = recipe.shades.fit(drawn_newcomer)
   colors = copy (job.locked_colors + extra).first_items(1 + Int(count) % job.palette_size)
 
   var expected: Exchange? = none, least = model.least_error(job, colors)

@@ -1,5 +1,5 @@
 // Slow, plain versions of the rules, for the tests. They share no code with the program.
-import ./job { Job }
+import ./job { Job, Lock }
 import ./picture { Color }
 
 pub fn difference(a: Color, b: Color) -> Int {
@@ -28,6 +28,18 @@ pub fn tiles(job: Job, pixels: [Color]) -> Map<(Int, Int), List<Color>> {
   }
 
   groups
+}
+
+// Returns the column and row of each tile that's under a lock.
+pub fn locked_tiles(locks: [Lock]) -> Set<(Int, Int)> {
+  var found = Set<(Int, Int)>()
+  for lock in locks {
+    for row in lock.rows.first..=lock.rows.last {
+      for column in lock.columns.first..=lock.columns.last { found.add((column, row)) }
+    }
+  }
+
+  found
 }
 
 // Returns the least error that any picture can have with this palette.

@@ -16,9 +16,10 @@ test "a rare color wins a place if the frequent ones are alike" {
 
 test "the best pairs give the least error that a palette allows" (
   recipe: Recipe,
-  colors: [Color; 4],
+  drawn: [Color; 4],
 ) {
   job = recipe.job()
+  colors = drawn.map(color => recipe.shades.fit(color))
   shown = best_screen(job, colors).picture().pixels
   expect model.total_error(job, shown) == model.least_error(job, colors)
 }

@@ -1,7 +1,8 @@
 // Small pictures and jobs for the tests.
 import random
 import ./job { Job, Lock, PaletteSize, Span }
-import ./picture { Color, Picture, rgb }
+import ./model
+import ./picture { Color, Picture }
 import ./tiling { TileSize }
 
 pub table ink(letter: u8) -> Color {
@@ -29,8 +30,20 @@ pub fn sketch_job(letters: Str, palette_size: PaletteSize, locks: [Lock] = []) -
   Job(sketch(letters), TileSize { width: 2, height: 2 }, palette_size, locks)
 }
 
+// Where a job's colors are drawn from. The narrow ranges make near colors and ties common.
+pub table Shades | varying: Color | fixed: Color {
+  scattered      | 0xffffff       | 0x000000
+  near_white     | 0x030303       | 0xfcfcfc
+  dark_blues     | 0x00001f       | 0x000000
+  evenly_spaced  | 0xc040c0       | 0x000000
+}
+
+// Moves any color into the range.
+pub fn Shades.fit(self, color: Color) -> Color { (color & @varying) | @fixed }
+
 type Side = Int where 1 <= it <= 9
 type Few = Int where 1 <= it <= 4
+type Entries = Int where 2 <= it <= 20
 
 // What a generated test draws to get a job.
 pub data Recipe {
@@ -39,25 +52,47 @@ pub data Recipe {
   height: Side,
   tile_width: Few,
   tile_height: Few,
-  size: Few,
+  palette_size: Entries,
+  shades: Shades,
 }
 
-// Scatters up to a dozen colors, and locks about a quarter of the tiles, where the display can.
-pub fn Recipe.job(self) -> Job {
+fn random_span(edit rng: random.Rng, count: Int) -> Span {
+  first = rng.below(count)
+  Span { first, last: first + rng.below(min(count - first, 3)) }
+}
+
+// Returns a rectangle of up to 3 by 3 tiles.
+pub fn random_lock(edit rng: random.Rng, columns: Int, rows: Int) -> Lock {
+  Lock { columns: random_span(edit rng, columns), rows: random_span(edit rng, rows) }
+}
+
+// Scatters colors, often more than the palette holds, and locks some rectangles, which may overlap.
+pub fn Recipe.job(self) -> Job { @paint(fits_everywhere: false) }
+
+// The same, but the display can already show the picture.
+pub fn Recipe.fitting_job(self) -> Job { @paint(fits_everywhere: true) }
+
+fn Recipe.paint(self, fits_everywhere: Bool) -> Job {
   var rng = random.new(@seed)
-  inks = List.filled_by(
-    1 + rng.below(12),
-    _ => rgb(u8(rng.below(256)), u8(rng.below(256)), u8(rng.below(256))),
-  )
+  ink_count = 1 + rng.below(2 * @palette_size + 8)
+  inks = List.filled_by(ink_count, _ => @shades.fit(u32(rng.below(0x1000000))))
+  columns = @width.ceil_div(@tile_width)
+  rows = @height.ceil_div(@tile_height)
+  locks = List.filled_by(rng.below(4), _ => random_lock(edit rng, columns, rows))
 
-  pixels = List.filled_by(@width * @height, _ => inks[rng.below(inks.size)])
+  // A tile that has to fit takes two of the inks that the palette has room for.
+  permitted = inks.first_items(@palette_size)
+  pairs = List.filled_by(columns * rows * 2, _ => permitted[rng.below(permitted.size)])
+  pixels = List.filled_by(@width * @height, position => {
+    column = position % @width / @tile_width
+    row = position / @width / @tile_height
+    if fits_everywhere or model.locked_tiles(locks).has((column, row)) {
+      pairs[(row * columns + column) * 2 + rng.below(2)]
+    } else {
+      inks[rng.below(inks.size)]
+    }
+  })
+
   picture = Picture { width: @width, height: @height, pixels }
-  tile = TileSize { width: @tile_width, height: @tile_height }
-  var job = Job(picture, tile, @size + 1, [])
-  for _ in 0..=job.tiling.tile_count() / 4 {
-    lock = lock_at(rng.below(job.tiling.columns()), rng.below(job.tiling.rows()))
-    job = Job(picture, tile, job.palette_size, job.locks + [lock]) catch _ { continue }
-  }
-
-  job
+  Job(picture, TileSize { width: @tile_width, height: @tile_height }, @palette_size, locks)
 }
