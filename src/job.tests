@@ -1,4 +1,6 @@
-import ./samples { ink, lock_at, sketch_job }
+import random
+import ./model
+import ./samples { Recipe, ink, lock_at, random_lock, sketch_job }
 
 test "each color of the locked tiles is listed once" {
   job = sketch_job("kwrgwb kwbgww", 3, [lock_at(0, 0), lock_at(2, 0), lock_at(0, 0)])
@@ -16,6 +18,35 @@ test "a lock that the display can't keep is refused" {
   expect sketch_job("kkk kkk", 2, [each(lock_at(2, 0), lock_at(0, 1))]) fails :outside(2, 1)
   expect sketch_job("kkrg kkbb", 8, [lock_at(1, 0)]) fails :crowded_tile(1, 0, 3)
   expect sketch_job("kwrk", 2, [lock_at(0, 0), lock_at(1, 0)]) fails :crowded_palette(3)
+}
+
+test "locks are refused just when the display can't keep them" (recipe: Recipe, seed: u32) {
+  // These locks weren't planned for the picture, and may reach one tile past its edges.
+  planned = each(recipe.job(), recipe.fitting_job())
+  (columns, rows) = (planned.tiling.columns(), planned.tiling.rows())
+  var rng = random.new(seed)
+  locks = List.filled_by(1 + rng.below(2), _ => random_lock(edit rng, columns + 1, rows + 1))
+  palette_size = 2 + rng.below(4)
+
+  tiles = model.tiles(planned, planned.picture.pixels)
+  covered = model.locked_tiles(locks)
+  locked = tiles.filter_map((tile, colors) => if covered.has(tile) { some(colors) } else { none })
+  colors = Set.of(locked.flat_map(tile => tile))
+  job = Job(planned.picture, planned.tiling.tile, palette_size, locks) catch reason {
+    match reason {
+      :outside(_, _) => expect locked.size < covered.size
+      :crowded_tile(column, row, count) => {
+        expect covered.has((column, row)) and count > 2
+        expect Set.of(tiles[(column, row)]).size == count
+      }
+      :crowded_palette(count) => expect count == colors.size and count > palette_size
+    }
+
+    return
+  }
+
+  expect locked.size == covered.size and locked.all(tile => Set.of(tile).size <= 2)
+  expect job.locked_colors == colors.keys() and colors.size <= palette_size
 }
 
 test "a lock is read as a column and a row, or ranges of them" {

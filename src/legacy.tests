@@ -1,4 +1,5 @@
 // These tests call the real C code.
+import ./model
 import ./samples { Recipe, ink, lock_at, sketch, sketch_job }
 
 test "the measure weighs the squares of red, green and blue by 2, 4 and 3" {
@@ -35,4 +36,15 @@ test "a tile takes the two entries that most of its pixels are nearest to" {
 test "the old converter obeys every job" (recipe: Recipe) {
   job = recipe.job()
   expect convert(job).obeys(job)
+}
+
+test "the old converter matches the model" (recipe: Recipe) {
+  job = recipe.job()
+  screen = convert(job)
+  expect screen.palette == model.old_palette(job)
+
+  shown = model.tiles(job, screen.picture().pixels)
+  for tile, colors in model.tiles(job, job.picture.pixels) {
+    expect shown.get(tile) == model.old_tile(colors, screen.palette)
+  }
 }

@@ -59,6 +59,29 @@ pub fn least_error(job: Job, palette: [Color]) -> Int {
   sum
 }
 
+// Returns the old converter's palette: the locked colors, and then the most frequent others.
+pub fn old_palette(job: Job) -> List<Color> {
+  pixels = job.picture.pixels
+  others = Set.of(pixels).keys().filter(color => not job.locked_colors.has(color))
+  ranked = others.sorted_by(color => (-pixels.count(pixel => pixel == color), color))
+  copy (job.locked_colors + ranked).first_items(job.palette_size)
+}
+
+// Returns the earliest of the options that are nearest to a color.
+fn nearest(color: Color, options: [Color]) -> Color {
+  options.sorted_by(option => difference(color, option))[0]
+}
+
+// Returns what the old converter shows in a tile that has these colors.
+pub fn old_tile(colors: [Color], palette: [Color]) -> List<Color> {
+  votes = colors.map(color => nearest(color, palette))
+  ranked = palette
+    .filter(entry => votes.has(entry))
+    .sorted_by(entry => { -votes.count(vote => vote == entry) })
+
+  colors.map(color => nearest(color, ranked.first_items(2)))
+}
+
 // Adds up the contrast that `shown` adds between neighboring pixels of different tiles.
 pub fn edges(job: Job, shown: [Color]) -> Int {
   width = job.picture.width
