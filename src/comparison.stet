@@ -2,7 +2,7 @@
 import ./conversion { Conversion }
 import ./draft { EdgeWeight }
 import ./job { Job }
-import ./legacy
+import ./legacy { Legacy }
 import ./search
 
 pub type Comparison {
@@ -16,7 +16,8 @@ pub type Comparison {
   // **Rule 4.** The new picture's total error is no more than the old one's.
   claim @improved.errors.sum() <= @baseline.errors.sum()
 
-pub fn Comparison.new(take job: Job, edge_weight: EdgeWeight) -> Comparison {
+// It can't reach a clock, a random number or a file, so the same job gives the same pictures.
+pub fn Comparison.new(take job: Job, edge_weight: EdgeWeight) -> Comparison uses Legacy {
   claim result.job == old job
 
   baseline = Conversion.measure(job, legacy.convert(job))

@@ -24,6 +24,16 @@ test "both pictures keep every rule" (recipe: Recipe, edge_weight: EdgeWeight) {
   expect comparison.improved.total_error() <= comparison.baseline.total_error()
 }
 
+test "a picture that the display can already show comes back unchanged" (
+  recipe: Recipe,
+  edge_weight: EdgeWeight,
+) {
+  job = recipe.fitting_job()
+  comparison = Comparison(job, edge_weight)
+  expect comparison.baseline.screen.picture() == job.picture
+  expect comparison.improved.screen.picture() == job.picture
+}
+
 test "a new picture that measures worse is never accepted" {
   // The first measurement is the old picture's.
   Legacy.differences.answer_next([0, 0, 0, 0])

@@ -1,8 +1,15 @@
 // These tests run the real main, with the real C, on a simulated machine.
 import server/scenarios { CommandResult, check_concurrent, read_file, run_command, write_file }
+import ./model
+import ./picture { Color, Picture }
+import ./samples { Recipe }
 
 // Black, black and white are followed by red, which is rare, and then by two shades of gray.
 const stripes = "P3 6 1 255  0 0 0  0 0 0  255 255 255  255 0 0  100 100 100  120 120 120\n"
+
+const output_names: List<Text> = ["old", "new"].flat_map(prefix => {
+  [".txt", ".ppm", "-errors.txt", "-errors.ppm"].map(ending => "{prefix}{ending}")
+})
 
 fn with_tool(scene: fn()) {
   scenarios.run(main, autostart: false, files: [("in.ppm", stripes)], scene)
@@ -22,6 +29,85 @@ test "a picture is converted and its errors are mapped" with scenarios {
     // The second color is the average of red and the two grays.
     expect read_file("out/new.txt") == "palette 000000 9e4949 ffffff\n0 0 2 1 1 1\n"
     expect read_file("out/new-errors.txt") == "    0     0     0 56121 11831 18351\n"
+  })
+}
+
+// Saves a job's picture, and returns the command that converts it into a folder.
+fn command_for(job: Job, edge_weight: EdgeWeight, folder: Str) -> Text {
+  write_file("job.ppm", ppm.encode(job.picture))
+  locks = job.locks.map(lock => " --lock {lock}").join("")
+  options = "--colors {job.palette_size} --tile {job.tiling.tile} --edges {edge_weight}"
+  "job.ppm {folder} {options}{locks}"
+}
+
+fn saved(name: Str) -> List<u8> {
+  scenarios.read_file_bytes(name) else panic("{name} is missing")
+}
+
+fn read_numbers(line: [u8], radix: Int) -> List<Int> {
+  line.words().map(word => Int(word.parse_digits(radix) else panic("a word isn't a number")))
+}
+
+fn read_grid(lines: [[u8]], job: Job) -> List<Int> {
+  rows = lines.map(line => read_numbers(line, 10))
+  expect rows.size == job.picture.height and rows.all(row => row.size == job.picture.width)
+  rows.flat_map(row => row)
+}
+
+// Checks the rules from one converter's four files, and returns the colors that its grid stands
+// for.
+fn check_files(prefix: Str, job: Job) -> List<Color> {
+  text = saved("{prefix}.txt")
+  lines = text.lines()
+  palette = read_numbers(lines[0].strip_prefix("palette ") else panic("no palette"), 16)
+  shown: List<Color> = read_grid(lines[1..], job).map(entry => u32(palette[entry]))
+  expect palette.size <= job.palette_size
+  expect ppm.decode(saved("{prefix}.ppm")) == Picture { ..job.picture, pixels: shown }
+
+  tiles = model.tiles(job, shown)
+  originals = model.tiles(job, job.picture.pixels)
+  expect tiles.all((_, colors) => Set.of(colors).size <= 2)
+  for tile in model.locked_tiles(job.locks) { expect tiles.get(tile) == originals.get(tile) }
+
+  errors = read_grid(saved("{prefix}-errors.txt").lines(), job)
+  heat = ppm.decode(saved("{prefix}-errors.ppm")).pixels
+  for position, original in job.picture.pixels {
+    expect errors[position] == model.difference(original, shown[position])
+    expect (heat[position] == 0) == (original == shown[position])
+  }
+
+  shown
+}
+
+fn totals(job: Job, shown: [Color]) -> Text {
+  error = model.total_error(job, shown).with_commas()
+  "total error {error}; tile edges {model.edges(job, shown).with_commas()}"
+}
+
+test "the files and the totals keep every rule" (recipe: Recipe, edge_weight: EdgeWeight)
+    with scenarios {
+  with_tool(() => {
+    job = recipe.job()
+    outcome = run_command(command_for(job, edge_weight, "out"))
+    (baseline, improved) = (check_files("out/old", job), check_files("out/new", job))
+    expect model.total_error(job, improved) <= model.total_error(job, baseline)
+    expect outcome
+      == CommandResult { stdout: "old: {totals(job, baseline)}\nnew: {totals(job, improved)}\n" }
+  })
+}
+
+test "the same picture and options give the same files, whatever the folder held" (
+  recipe: Recipe,
+  edge_weight: EdgeWeight,
+) with scenarios {
+  with_tool(() => {
+    job = recipe.job()
+    first = run_command(command_for(job, edge_weight, "first"))
+    expect run_command("in.ppm second").exit_code == 0
+    write_file("second/notes.txt", "mine")
+    expect run_command(command_for(job, edge_weight, "second")) == first
+    for name in output_names { expect saved("first/{name}") == saved("second/{name}") }
+    expect read_file("second/notes.txt") == "mine"
   })
 }
 

@@ -62,6 +62,12 @@ softened = check(harbor, locked=badge)
 assert softened["new"][0] < softened["old"][0] / 2, softened
 assert softened["new"][1] < plain["new"][1], (softened, plain)
 
+# Another process, with its memory laid out anew, writes the same bytes.
+os.rename("out", "earlier")
+assert check(harbor, locked=badge) == softened
+for file in Path("earlier").iterdir():
+    assert file.read_bytes() == Path("out", file.name).read_bytes(), file
+
 # What the display can already show comes back as it was.
 os.rename("out/new.ppm", "fitted.ppm")
 assert check("fitted.ppm") == {"old": (0, 0), "new": (0, 0)}
