@@ -2,7 +2,7 @@
 import ./conversion { Conversion }
 import ./draft { EdgeWeight }
 import ./job { Job }
-import ./legacy { Legacy }
+import ./legacy { Legacy, has_measured_truly }
 import ./search
 
 pub type Comparison {
@@ -19,6 +19,14 @@ pub type Comparison {
 // It can't reach a clock, a random number or a file, so the same job gives the same pictures.
 pub fn Comparison.new(take job: Job, edge_weight: EdgeWeight) -> Comparison uses Legacy {
   claim result.job == old job
+
+  // **Rules 4 and 5.** The errors that are compared are those of the two screens themselves.
+  claim if has_measured_truly() {
+    result.baseline.has_errors_against(job.picture)
+      and result.improved.has_errors_against(job.picture)
+      and result.improved.screen.total_error(job.picture)
+        <= result.baseline.screen.total_error(job.picture)
+  }
 
   baseline = Conversion.measure(job, legacy.convert(job))
   improved = Conversion.measure(job, search.improve(job, baseline, edge_weight))

@@ -1,10 +1,10 @@
 // A converter's picture, once it has been checked against its job and measured.
 import ./edges
 import ./job { Job }
-import ./legacy { Difference, Legacy }
+import ./legacy { Difference, Legacy, has_measured_truly }
+import ./picture { Picture }
 import ./screen { Screen }
 
-// Only `measure` makes one, so the errors are always those of the screen.
 pub type Conversion {
   pub readonly screen: Screen,
   pub readonly errors: List<Difference>,
@@ -12,8 +12,17 @@ pub type Conversion {
 }
   claim @errors.size == @screen.shows_second.size
 
+// **Rule 5.** Each error is the difference between the original's pixel and the screen's, and they
+// add up to the screen's total.
+pub spec fn Conversion.has_errors_against(self, original: Picture) -> Bool {
+  @errors.size == original.pixels.size
+    and @errors.sum() == @screen.total_error(original)
+    and every position, error in @errors { error == @screen.error_at(original, position) }
+}
+
 pub fn Conversion.measure(job: Job, take screen: Screen) -> Conversion {
   claim result.screen == old screen and result.screen.obeys(job)
+  claim if has_measured_truly() { result.has_errors_against(job.picture) }
 
   if not screen.obeys(job) { panic("a converter broke a lock or the display's limits") }
   shown = screen.picture().pixels

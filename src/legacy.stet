@@ -25,6 +25,40 @@ pub port Legacy {
     require palette_size >= 1, reserved.size <= min(palette_size, pixels.size)
 }
 
+// The measure, as README.md gives it. This never runs. A proof can't read C, so it stands in for
+// the C there, and the proofs only use what's claimed of it here.
+pub spec fn difference(a: Color, b: Color) -> Int {
+  opaque
+
+  claim result >= 0 and (result == 0) == (a == b)
+
+  red = Int(a) / 0x10000 - Int(b) / 0x10000
+  green = Int(a) / 0x100 % 0x100 - Int(b) / 0x100 % 0x100
+  blue = Int(a) % 0x100 - Int(b) % 0x100
+  2 * red * red + 4 * green * green + 3 * blue * blue
+}
+
+// Each of `found` is the difference between the colors at its place in the two lists.
+pub spec fn are_differences(found: [Difference], these: [Color], those: [Color]) -> Bool {
+  found.size == these.size == those.size
+    and every at in 0..found.size { found[at] == difference(these[at], those[at]) }
+}
+
+// Each of `found` is the difference between the color at its place in the list and one color.
+pub spec fn are_differences_from(found: [Difference], color: Color, others: [Color]) -> Bool {
+  found.size == others.size
+    and every at in 0..found.size { found[at] == difference(others[at], color) }
+}
+
+// The C has answered by that measure so far. This is the one thing that proofs assume of it, and
+// each claim that needs it has it as a condition.
+pub spec fn has_measured_truly() -> Bool {
+  (every Legacy.differences(these, those) returned found { are_differences(found, these, those) })
+    and every Legacy.differences_from(color, others) returned found {
+      are_differences_from(found, color, others)
+    }
+}
+
 // Returns the old converter's picture.
 pub fn convert(job: Job) -> Screen {
   Legacy.convert(job.tiling, job.picture.pixels, job.palette_size, job.locked_colors)

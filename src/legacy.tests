@@ -18,6 +18,23 @@ test "the measure is the same both ways and in both calls, and 0 only for one co
   expect (difference == 0) == (a == b)
 }
 
+// Without this, the claims that suppose it might be about no real run.
+test "the C answers as the proofs assume" (a: Color, b: Color, others: List<Color>) {
+  (these, those) = ([a] + others, others + [b])
+  in_pairs = Legacy.differences(these, those)
+  from_one = Legacy.differences_from(a, those)
+  claim are_differences(in_pairs, these, those) and are_differences_from(from_one, a, those)
+}
+
+test "the C measures every step along each channel as the proofs assume" {
+  place = each(0x10000, 0x100, 1)
+  ramp: List<Color> = List.filled_by(256, level => u32(level * place))
+  for color in ramp {
+    found = Legacy.differences_from(color, ramp)
+    claim are_differences_from(found, color, ramp)
+  }
+}
+
 test "the palette is the most frequent colors, and a tie goes to the lower number" {
   expect convert(sketch_job("wwrg wbrk", 3)).palette == "wrk".bytes.map(ink)
   expect convert(sketch_job("wwr", 1 << 60)).palette == "wr".bytes.map(ink)

@@ -1,6 +1,7 @@
 // A picture as the display holds it: one palette, two of its entries for each tile, and a bit for
 // each pixel. In this form there's no way to give a tile a third color.
 import ./job { Job }
+import ./legacy { difference }
 import ./picture { Color, Picture }
 import ./tiling { Tiling }
 
@@ -16,6 +17,22 @@ pub data Screen {
   where pairs.size == tiling.tile_count(),
     shows_second.size == tiling.pixel_count(),
     every pair in pairs { pair.first < palette.size and pair.second < palette.size }
+
+// The color that the display shows at a position.
+pub spec fn Screen.color_at(self, position: Int) -> Color {
+  if not 0 <= position < @shows_second.size { return 0 }
+  pair = @pairs[@tiling.tile_of(position)]
+  @palette[if @shows_second[position] { pair.second } else { pair.first }]
+}
+
+// How far a pixel is from the original's, by the old converter's measure.
+pub spec fn Screen.error_at(self, original: Picture, position: Int) -> Int {
+  difference(original.pixels.get(position) else 0, @color_at(position))
+}
+
+pub spec fn Screen.total_error(self, original: Picture) -> Int {
+  range_list(0, original.pixels.size).sum(position => @error_at(original, position))
+}
 
 // Returns the number of the palette entry that a pixel shows.
 pub fn Screen.entry_at(self, position: Size) -> Size {
@@ -35,6 +52,7 @@ pub fn Screen.entries(self) -> List<Size> {
 pub fn Screen.picture(self) -> Picture {
   claim result.pixels.size == @shows_second.size
   claim every position, color in result.pixels { color == @palette[@entry_at(position)] }
+  claim every position, color in result.pixels { color == @color_at(position) }
 
   // **Rule 2.** Every color is from the palette.
   claim every color in result.pixels { @palette.has(color) }

@@ -28,8 +28,21 @@ pub fn Tiling.rows(self) -> Int { @height.ceil_div(@tile.height) }
 pub fn Tiling.tile_count(self) -> Int { @columns() * @rows() }
 pub fn Tiling.pixel_count(self) -> Int { @width * @height }
 
+pub spec fn Tiling.column_of(self, position: Int) -> Int { position % @width / @tile.width }
+pub spec fn Tiling.row_of(self, position: Int) -> Int { position / @width / @tile.height }
+
+pub spec fn Tiling.tile_of(self, position: Int) -> Int {
+  opaque
+
+  claim if 0 <= position < @pixel_count() { 0 <= result < @tile_count() }
+
+  @row_of(position) * @columns() + @column_of(position)
+}
+
 // Returns the number of the tile that a pixel is in.
 pub fn Tiling.tile_at(self, position: Size) -> Size {
+  claim result == @tile_of(position)
+
   position / @width / @tile.height * @columns() + position % @width / @tile.width
 }
 
