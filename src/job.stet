@@ -64,6 +64,48 @@ pub type Job {
   claim @tiling.width == @picture.width and @tiling.height == @picture.height
   claim @locked_colors.size <= @palette_size
 
+  // **Rule 3.** The display can keep the locks: the palette has room for all their colors, and no
+  // locked tile has three.
+  claim every position, color in @picture.pixels {
+    if is_under(@locks, @tiling, @tiling.tile_of(position)) { @locked_colors.has(color) }
+  }
+  claim every number in 0..@tiling.tile_count() {
+    if is_under(@locks, @tiling, number) { not has_three(colors_in(@picture, @tiling, number)) }
+  }
+
+// One of the locks covers the tile that has this number.
+pub spec fn is_under(locks: [Lock], tiling: Tiling, number: Int) -> Bool {
+  opaque
+  any lock in locks {
+    lock.columns.first <= number % tiling.columns() <= lock.columns.last
+      and lock.rows.first <= number / tiling.columns() <= lock.rows.last
+  }
+}
+
+// The colors of a tile's pixels, in order.
+pub spec fn colors_in(picture: Picture, tiling: Tiling, number: Int) -> [Color] {
+  tiling.positions_in(number).map(position => picture.pixels.get(position) else 0)
+}
+
+spec fn is_locked_color(color: Color, picture: Picture, tiling: Tiling, locks: [Lock]) -> Bool {
+  any position, pixel in picture.pixels {
+    pixel == color and is_under(locks, tiling, tiling.tile_of(position))
+  }
+}
+
+spec fn has_three(colors: [Color]) -> Bool {
+  any a in colors {
+    any b in colors {
+      any c in colors { a != b and a != c and b != c }
+    }
+  }
+}
+
+proof fn three_are_found(colors: [Color], a: Color, b: Color, c: Color) {
+  require colors.has(a), colors.has(b), colors.has(c), a != b, a != c, b != c
+  claim has_three(colors)
+}
+
 pub fn Job.new(
   take picture: Picture,
   tile: TileSize,
@@ -75,6 +117,23 @@ pub fn Job.new(
     result.tiling.tile == tile and result.palette_size == palette_size
   }
 
+  // A refusal's reason is true, so locks that the display can keep are accepted.
+  spec cut = Tiling { width: old picture.width, height: old picture.height, tile }
+  claim (fails :outside(_, _)) == any lock in locks {
+    lock.columns.last >= cut.columns() or lock.rows.last >= cut.rows()
+  }
+
+  claim if fails :crowded_tile(column, row, _) {
+    is_under(locks, cut, row * cut.columns() + column)
+      and has_three(colors_in(picture, cut, row * cut.columns() + column))
+  }
+
+  claim if fails :crowded_palette(count) {
+    count > palette_size and any colors: Set<Color> {
+      colors.size == count and every color in colors { is_locked_color(color, picture, cut, locks) }
+    }
+  }
+
   tiling = Tiling { width: picture.width, height: picture.height, tile }
   if locks.any(lock => lock.columns.last >= tiling.columns() or lock.rows.last >= tiling.rows()) {
     fail BadLock.outside(tiling.columns(), tiling.rows())
@@ -82,10 +141,29 @@ pub fn Job.new(
 
   var locked_colors = Set<Color>()
   for number, positions in tiling.positions_by_tile() {
+    invariant every position, color in picture.pixels {
+      if tiling.tile_of(position) < number and is_under(locks, tiling, tiling.tile_of(position)) {
+        locked_colors.has(color)
+      }
+    }
+
+    invariant every color in locked_colors { is_locked_color(color, picture, tiling, locks) }
+    invariant every done in 0..number {
+      if is_under(locks, tiling, done) { not has_three(colors_in(picture, tiling, done)) }
+    }
+
     column = number % tiling.columns()
     row = number / tiling.columns()
+    prove is_covered(column, row, locks) == is_under(locks, tiling, number)
     if not is_covered(column, row, locks) { continue }
     colors = Set.of(positions.map(position => picture.pixels[position]))
+    prove number == row * tiling.columns() + column
+    prove every color in colors { colors_in(picture, tiling, number).has(color) }
+    prove if colors.size > 2 { has_three(colors_in(picture, tiling, number)) } by {
+      spec keys = colors.keys()
+      three_are_found(colors_in(picture, tiling, number), keys[0], keys[1], keys[2])
+    }
+
     if colors.size > 2 { fail BadLock.crowded_tile(column, row, colors.size) }
     locked_colors.add_all(colors)
   }
@@ -100,6 +178,8 @@ fn is_covered(column: Int, row: Int, locks: [Lock]) -> Bool {
 
 // Returns whether a pixel is in a locked tile.
 pub fn Job.is_locked(self, position: Size) -> Bool {
+  claim result == is_under(@locks, @tiling, @tiling.tile_of(position))
+
   x = position % @picture.width
   y = position / @picture.width
   is_covered(x / @tiling.tile.width, y / @tiling.tile.height, @locks)

@@ -35,6 +35,9 @@ pub spec fn Tiling.tile_of(self, position: Int) -> Int {
   opaque
 
   claim if 0 <= position < @pixel_count() { 0 <= result < @tile_count() }
+  claim if position >= 0 {
+    result % @columns() == @column_of(position) and result / @columns() == @row_of(position)
+  }
 
   @row_of(position) * @columns() + @column_of(position)
 }
@@ -46,10 +49,36 @@ pub fn Tiling.tile_at(self, position: Size) -> Size {
   position / @width / @tile.height * @columns() + position % @width / @tile.width
 }
 
+// The positions of a tile's pixels, in order.
+pub spec fn Tiling.positions_in(self, number: Int) -> [Int] {
+  opaque
+
+  claim every position in result {
+    0 <= position < @pixel_count() and @tile_of(position) == number
+  }
+
+  claim every position in 0..@pixel_count() {
+    if @tile_of(position) == number { result.has(position) }
+  }
+
+  range_list(0, @pixel_count()).filter(position => @tile_of(position) == number)
+}
+
 // Returns the positions of each tile's pixels.
 pub fn Tiling.positions_by_tile(self) -> List<List<Size>> {
+  claim result.size == @tile_count()
+  claim every number, positions in result { positions == @positions_in(number) }
+
   var tiles = List.filled(@tile_count(), List<Size>())
-  for position in 0..@pixel_count() { tiles[@tile_at(position)].push(position) }
+  for position in 0..@pixel_count() {
+    invariant tiles.size == @tile_count()
+    invariant every number, positions in tiles {
+      positions == range_list(0, position).filter(earlier => @tile_of(earlier) == number)
+    }
+
+    tiles[@tile_at(position)].push(position)
+  }
+
   tiles
 }
 
