@@ -61,6 +61,10 @@ pub spec fn Tiling.positions_in(self, number: Int) -> [Int] {
     if @tile_of(position) == number { result.has(position) }
   }
 
+  claim every later in 0..result.size {
+    every earlier in 0..later { result[earlier] < result[later] }
+  }
+
   range_list(0, @pixel_count()).filter(position => @tile_of(position) == number)
 }
 
