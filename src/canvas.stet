@@ -22,6 +22,9 @@ pub type Canvas {
   claim @tiling == @job.tiling and @tiles.size == @tiling.tile_count()
   claim @indexes.size == @tiling.pixel_count()
   claim every number, tile in @tiles { stands_for(tile, number, @job, @pixels, @indexes) }
+  claim every position, index in @indexes {
+    index < @pixels.size and @pixels[index] == @job.picture.pixels[position]
+  }
 
 // The tile has the job's pixels and its lock, and `indexes` leads to those pixels.
 spec fn stands_for(tile: Tile, number: Int, job: Job, pixels: [Color], indexes: [Size]) -> Bool {

@@ -2,8 +2,8 @@
 import ./canvas { Canvas, Seam, Tile }
 import ./edges { added_contrast }
 import ./legacy { Difference, Legacy }
-import ./pairing { Choice, Pairing }
-import ./screen { Screen }
+import ./pairing { Choice, Pairing, drawn_tile_error, is_accurate, is_drawn, is_true }
+import ./screen { Screen, tile_errors_add_up }
 
 // How much the edges count beside the error, in percent. The bound keeps scores within an Int.
 pub type EdgeWeight = Int where 0 <= it <= 10_000, "must be from 0 to 10000"
@@ -20,12 +20,31 @@ pub type Draft {
   contrasts: List<List<Difference>>,  // between each two entries
 }
 
-pub fn Draft.error(self) -> Int { @choices.sum(choice => choice.error) }
+pub fn Draft.error(self) -> Int {
+  claim result == @counted_error()
+
+  @choices.sum(choice => choice.error)
+}
+
+// The search's own count of the error.
+pub spec fn Draft.counted_error(self) -> Int { @choices.sum(choice => choice.error) }
+
+// Each tile has a pair from the palette, with that pair's error, and a locked tile has its best.
+pub spec fn Draft.is_for(self, canvas: Canvas) -> Bool {
+  @pairing.is_for(canvas)
+    and @choices.size == canvas.tiles.size
+    and every number, tile in canvas.tiles {
+      is_accurate(@choices[number], tile, @pairing.palette)
+        and (not tile.is_locked or @choices[number] == @pairing.tiles[number].best)
+    }
+}
 
 // Starts each tile on its best pair, and then reconsiders them in turn until none changes. That has
 // to happen, since each change lowers the whole picture's score.
 pub fn Draft.new(canvas: Canvas, take pairing: Pairing, goal: Goal) -> Draft {
-  claim if old pairing.error <= goal.ceiling { result.error() <= goal.ceiling }
+  proved require pairing.is_for(canvas)
+  claim result.pairing == old pairing and result.is_for(canvas)
+  claim if old pairing.error <= goal.ceiling { result.counted_error() <= goal.ceiling }
 
   colors = pairing.palette.map(swatch => swatch.color)
   contrasts = colors.map(color => Legacy.differences_from(color, colors))
@@ -49,7 +68,9 @@ pub fn Draft.new(canvas: Canvas, take pairing: Pairing, goal: Goal) -> Draft {
 
 // Goes once through the unlocked tiles, and returns whether any changed.
 fn Draft.soften_edges(edit self, canvas: Canvas, goal: Goal) -> Bool {
-  claim if old @error() <= goal.ceiling { @error() <= goal.ceiling }
+  proved require @is_for(canvas)
+  claim @pairing == old @pairing and @is_for(canvas)
+  claim if old @counted_error() <= goal.ceiling { @counted_error() <= goal.ceiling }
 
   var has_changed = false, spare_error = goal.ceiling - @error()
   for number, tile in canvas.tiles {
@@ -69,7 +90,9 @@ fn Draft.soften_edges(edit self, canvas: Canvas, goal: Goal) -> Bool {
 
 // Returns the pair that scores best beside the tile's neighbors, unless it has that one already.
 fn Draft.better_choice(self, number: Size, tile: Tile, goal: Goal, max_error: Int) -> Choice? {
-  claim if result is some(choice) { choice.error <= max_error }
+  claim if result is some(choice) {
+    choice.error <= max_error and @pairing.tiles[number].all.has(choice)
+  }
 
   var better: Choice? = none, least = @tile_score(tile, @choices[number], goal)
   for choice in @pairing.tiles[number].all {
@@ -110,5 +133,24 @@ pub fn Draft.score(self, canvas: Canvas, goal: Goal) -> Int {
 }
 
 pub fn Draft.screen(self, canvas: Canvas) -> Screen {
-  @pairing.screen(canvas, @choices.map(choice => choice.pair))
+  proved require @is_for(canvas)
+
+  // The search's count of the error is the error of the screen that it draws.
+  claim if is_true(@pairing.palette, canvas) {
+    is_drawn(result, canvas, @pairing.palette)
+      and result.total_error(canvas.job.picture) == @counted_error()
+  }
+
+  screen = @pairing.screen(canvas, @choices.map(choice => choice.pair))
+  proof if is_true(@pairing.palette, canvas) {
+    prove every number, choice in @choices {
+      screen.tile_error(canvas.job.picture, number) == choice.error
+    } by {
+      drawn_tile_error(screen, canvas, @pairing.palette, number, choice)
+    }
+
+    tile_errors_add_up(screen, canvas.job.picture)
+  }
+
+  screen
 }

@@ -1,6 +1,9 @@
 // Tries every pair of a palette's colors in every tile.
+part proofs/pairing
+
 import ./canvas { Canvas, Swatch, Tile }
-import ./legacy { Difference }
+import ./legacy { Difference, difference }
+import ./picture { Color }
 import ./screen { Pair, Screen }
 
 pub type Palette = List<Frozen<Swatch>>
@@ -29,14 +32,14 @@ spec fn exact_error(tile: Tile, first: Swatch, second: Swatch) -> Int {
 }
 
 // The pair is from the palette, and the error is that pair's.
-spec fn is_accurate(choice: Choice, tile: Tile, palette: Palette) -> Bool {
+pub spec fn is_accurate(choice: Choice, tile: Tile, palette: Palette) -> Bool {
   choice.pair.first <= choice.pair.second < palette.size
     and choice.error
       == exact_error(tile, palette[choice.pair.first].value, palette[choice.pair.second].value)
 }
 
 // No two of the palette's colors would give the tile less error.
-spec fn is_best(choice: Choice, tile: Tile, palette: Palette) -> Bool {
+pub spec fn is_best(choice: Choice, tile: Tile, palette: Palette) -> Bool {
   is_accurate(choice, tile, palette) and every b in 0..palette.size {
     every a in 0..=b {
       choice.error <= exact_error(tile, palette[a].value, palette[b].value)
@@ -104,6 +107,7 @@ pub type TilePairs {
 
 fn TilePairs.new(tile: Tile, palette: Palette) -> TilePairs {
   claim is_best(result.best, tile, palette)
+  claim every choice in result.all { is_accurate(choice, tile, palette) }
 
   all = choices_for(tile, palette)
   best = all.min_by(choice => choice.error) else panic("a palette has at least one color")
@@ -126,11 +130,33 @@ pub type Pairing {
 }
   claim @error == @tiles.sum(tile => tile.best.error)
 
-pub fn Pairing.new(canvas: Canvas, take palette: Palette) -> Pairing {
-  claim result.palette == old palette and result.tiles.size == canvas.tiles.size
-  claim every number, tile in canvas.tiles {
-    is_best(result.tiles[number].best, tile, result.palette)
+// Each of the canvas's tiles has its best pair, and every pair that's listed has its own error.
+pub spec fn Pairing.is_for(self, canvas: Canvas) -> Bool {
+  @tiles.size == canvas.tiles.size and every number, tile in canvas.tiles {
+    is_best(@tiles[number].best, tile, @palette)
+      and every choice in @tiles[number].all { is_accurate(choice, tile, @palette) }
   }
+}
+
+// Each swatch has its own color's differences from the canvas's pixels.
+pub spec fn is_true(palette: Palette, canvas: Canvas) -> Bool {
+  every swatch in palette { canvas.is_true(swatch.value) }
+}
+
+// The screen has this palette, and each pixel shows the nearer of its tile's two colors.
+pub spec fn is_drawn(screen: Screen, canvas: Canvas, palette: Palette) -> Bool {
+  screen.tiling == canvas.tiling
+    and screen.palette == palette.map(swatch => swatch.color)
+    and every position, original in canvas.job.picture.pixels {
+      pair = screen.pairs[screen.tiling.tile_of(position)]
+      screen.shows_second[position]
+        == (difference(original, screen.palette[pair.second])
+          < difference(original, screen.palette[pair.first]))
+    }
+}
+
+pub fn Pairing.new(canvas: Canvas, take palette: Palette) -> Pairing {
+  claim result.palette == old palette and result.is_for(canvas)
 
   tiles = canvas.tiles.map(tile => TilePairs(tile, palette))
   error = tiles.sum(tile => tile.best.error)
@@ -146,6 +172,9 @@ pub fn Pairing.nearer(self, pair: Pair, index: Size) -> Size {
 
 // Draws each tile with the given pair.
 pub fn Pairing.screen(self, canvas: Canvas, take pairs: List<Pair>) -> Screen {
+  claim result.pairs == old pairs
+  claim if is_true(@palette, canvas) { is_drawn(result, canvas, @palette) }
+
   shows_second = List.filled_by(canvas.indexes.size, position => {
     pair = pairs[canvas.tiling.tile_at(position)]
     @nearer(pair, canvas.indexes[position]) != pair.first

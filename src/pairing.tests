@@ -1,6 +1,5 @@
 import ./job { Job }
 import ./model
-import ./picture { Color }
 import ./samples { Recipe, ink, sketch, sketch_job }
 
 fn best_screen(job: Job, colors: [Color]) -> Screen {

@@ -3,7 +3,7 @@
 import ./job { Job }
 import ./legacy { difference }
 import ./picture { Color, Picture }
-import ./tiling { Tiling }
+import ./tiling { Tiling, sum_by_tiles }
 
 // Two entries of the palette, by number. They may be the same one.
 pub data Pair { first: Size, second: Size }
@@ -32,6 +32,18 @@ pub spec fn Screen.error_at(self, original: Picture, position: Int) -> Int {
 
 pub spec fn Screen.total_error(self, original: Picture) -> Int {
   range_list(0, original.pixels.size).sum(position => @error_at(original, position))
+}
+
+pub spec fn Screen.tile_error(self, original: Picture, number: Int) -> Int {
+  @tiling.positions_in(number).sum(position => @error_at(original, position))
+}
+
+pub proof fn tile_errors_add_up(screen: Screen, original: Picture) {
+  require original.pixels.size == screen.tiling.pixel_count()
+  claim screen.total_error(original)
+    == range_list(0, screen.tiling.tile_count()).sum(number => screen.tile_error(original, number))
+
+  sum_by_tiles(screen.tiling, position => screen.error_at(original, position))
 }
 
 // Returns the number of the palette entry that a pixel shows.

@@ -29,8 +29,11 @@ pub fn improve(job: Job, baseline: Conversion, edge_weight: EdgeWeight) -> Scree
 }
 
 type Search { canvas: Canvas, goal: Goal, best: Draft, score: Int }
+  claim @best.is_for(@canvas)
 
 fn Search.new(take canvas: Canvas, take start: Pairing, goal: Goal) -> Search {
+  proved require start.is_for(canvas)
+
   best = Draft(canvas, start, goal)
   score = best.score(canvas, goal)
   Search { canvas, goal, best, score }
@@ -59,7 +62,7 @@ fn Search.offer_colors(edit self, job: Job) {
 }
 
 fn Search.try_exchange(edit self, entry: Size, take newcomer: Frozen<Swatch>) {
-  claim if old @best.error() <= @goal.ceiling { @best.error() <= @goal.ceiling }
+  claim if old @best.counted_error() <= @goal.ceiling { @best.counted_error() <= @goal.ceiling }
   claim @goal == old @goal and @score <= old @score
 
   pairing = Pairing(@canvas, exchanged(@best.pairing.palette, entry, newcomer))
