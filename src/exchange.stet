@@ -10,6 +10,8 @@ pub data Exchange { entry: Size, error: Int }
 // Returns the exchange that lowers the error most, or none if none lowers it. It only tries the
 // pairs that have the new color, since `pairing` has tried the others.
 pub fn best_exchange(job: Job, canvas: Canvas, pairing: Pairing, newcomer: Swatch) -> Exchange? {
+  claim if result is some(exchange) { is_open(job, pairing.palette, exchange.entry) }
+
   var errors = List.filled(pairing.palette.size + 1, 0)
   for number, tile in canvas.tiles {
     partners = rank_partners(tile, newcomer, pairing.palette)

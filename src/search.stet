@@ -1,26 +1,43 @@
 // The new converter. It alternates between exchanging one of the palette's colors and choosing
 // every tile's pair again, and keeps the result if the error and the edges together are less.
+part proofs/search
+
 import ./candidates { averages, cell_averages }
 import ./canvas { Canvas, Swatch }
 import ./conversion { Conversion }
 import ./draft { Draft, EdgeWeight, Goal }
 import ./exchange { best_exchange, exchanged, is_open }
 import ./job { Job }
-import ./pairing { Pairing }
-import ./screen { Screen }
+import ./legacy { has_measured_truly }
+import ./pairing { Pairing, Palette, best_is_unbeaten, is_true }
+import ./screen { Screen, tile_errors_add_up }
 
 // The search ends after a round that gains no more than one part in this many.
 const least_gain = 1000
 
 pub fn improve(job: Job, baseline: Conversion, edge_weight: EdgeWeight) -> Screen {
+  proved require baseline.screen.obeys(job)
+  claim if has_measured_truly() and baseline.has_errors_against(job.picture) {
+    result.total_error(job.picture) <= baseline.screen.total_error(job.picture)
+  }
+
   canvas = Canvas(job)
   goal = Goal { edge_weight, ceiling: baseline.total_error() }
 
   // With the old palette, each tile's old pair is among those that are tried. So the search starts
   // at or under the ceiling.
   start = Pairing(canvas, baseline.screen.palette.map(color => canvas.swatch(color)))
+  prove start.palette.map(swatch => swatch.color) == baseline.screen.palette
+  prove if has_measured_truly() { is_true(start.palette, canvas) }
+  proof if has_measured_truly() { old_palette_is_no_worse(start, canvas, baseline.screen) }
   var search = Search(canvas, start, goal)
   loop {
+    invariant search.canvas.job == job and search.goal == goal
+    invariant if has_measured_truly() { search.has_true_palette() }
+    invariant if has_measured_truly() and baseline.has_errors_against(job.picture) {
+      search.best.counted_error() <= goal.ceiling
+    }
+
     before = search.score
     search.refine_entries(job)
     search.offer_colors(job)
@@ -30,9 +47,19 @@ pub fn improve(job: Job, baseline: Conversion, edge_weight: EdgeWeight) -> Scree
 
 type Search { canvas: Canvas, goal: Goal, best: Draft, score: Int }
   claim @best.is_for(@canvas)
+  claim every method {
+    @canvas == old @canvas
+      and @goal == old @goal
+      and @score <= old @score
+      and if old @best.counted_error() <= @goal.ceiling { @best.counted_error() <= @goal.ceiling }
+  }
+
+spec fn Search.has_true_palette(self) -> Bool { is_true(@best.pairing.palette, @canvas) }
 
 fn Search.new(take canvas: Canvas, take start: Pairing, goal: Goal) -> Search {
   proved require start.is_for(canvas)
+  claim result.canvas == old canvas and result.goal == goal and result.best.pairing == old start
+  claim if old start.error <= goal.ceiling { result.best.counted_error() <= goal.ceiling }
 
   best = Draft(canvas, start, goal)
   score = best.score(canvas, goal)
@@ -44,6 +71,8 @@ fn Search.screen(self) -> Screen { @best.screen(@canvas) }
 // Tries each entry as the average of the pixels that show it. This is how the palette follows the
 // pairs that were chosen for their edges.
 fn Search.refine_entries(edit self, job: Job) {
+  claim if has_measured_truly() and old @has_true_palette() { @has_true_palette() }
+
   for average in averages(job.picture.pixels, @screen().entries()) {
     if is_open(job, @best.pairing.palette, average.group) {
       @try_exchange(average.group, @canvas.swatch(average.color))
@@ -53,6 +82,8 @@ fn Search.refine_entries(edit self, job: Job) {
 
 // Edges are slow to weigh, so each color is only tried where it would lower the error most.
 fn Search.offer_colors(edit self, job: Job) {
+  claim if has_measured_truly() and old @has_true_palette() { @has_true_palette() }
+
   blends = averages(job.picture.pixels, @screen().entries()).map(average => average.color)
   for color in blends + cell_averages(job.picture) {
     newcomer = @canvas.swatch(color)
@@ -62,8 +93,7 @@ fn Search.offer_colors(edit self, job: Job) {
 }
 
 fn Search.try_exchange(edit self, entry: Size, take newcomer: Frozen<Swatch>) {
-  claim if old @best.counted_error() <= @goal.ceiling { @best.counted_error() <= @goal.ceiling }
-  claim @goal == old @goal and @score <= old @score
+  claim if old @has_true_palette() and @canvas.is_true(newcomer.value) { @has_true_palette() }
 
   pairing = Pairing(@canvas, exchanged(@best.pairing.palette, entry, newcomer))
   trial = Draft(@canvas, pairing, @goal)

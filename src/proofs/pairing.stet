@@ -36,3 +36,26 @@ pub proof fn drawn_tile_error(
     palette[choice.pair.second].value,
   )
 }
+
+// No screen beats a tile's best pair, if the palette has the colors that it shows there, at the
+// same entries.
+pub proof fn best_is_unbeaten(pairing: Pairing, canvas: Canvas, number: Int, rival: Screen) {
+  require pairing.is_for(canvas), is_true(pairing.palette, canvas), 0 <= number < canvas.tiles.size
+  require rival.tiling == canvas.tiling, rival.palette.size <= pairing.palette.size
+  require every entry, color in rival.palette {
+    pairing.palette[entry].color == color
+      or every position in canvas.tiling.positions_in(number) { rival.color_at(position) != color }
+  }
+
+  claim pairing.tiles[number].best.error <= rival.tile_error(canvas.job.picture, number)
+
+  spec pair = rival.pairs[number]
+  spec a = pairing.palette[min(pair.first, pair.second)].value
+  spec b = pairing.palette[max(pair.first, pair.second)].value
+  swatches_give_pair_error(canvas, number, a, b)
+  sum_le(
+    canvas.tiling.positions_in(number),
+    position => nearer_error(canvas, position, a.color, b.color),
+    position => rival.error_at(canvas.job.picture, position),
+  )
+}
