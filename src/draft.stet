@@ -2,7 +2,7 @@
 import ./canvas { Canvas, Seam, Tile }
 import ./edges { added_contrast }
 import ./legacy { Difference, Legacy }
-import ./pairing { Choice, Pairing, drawn_tile_error, is_accurate, is_drawn, is_true }
+import ./pairing { Choice, Pairing, colors_of, drawn_tile_error, is_accurate, is_drawn, is_true }
 import ./screen { Screen, tile_errors_add_up }
 
 // How much the edges count beside the error, in percent. The bound keeps scores within an Int.
@@ -134,6 +134,17 @@ pub fn Draft.score(self, canvas: Canvas, goal: Goal) -> Int {
 
 pub fn Draft.screen(self, canvas: Canvas) -> Screen {
   proved require @is_for(canvas)
+
+  claim result.tiling == canvas.tiling and result.palette == colors_of(@pairing.palette)
+
+  // A locked tile has the least error that the palette allows.
+  claim if is_true(@pairing.palette, canvas) {
+    every number, tile in canvas.tiles {
+      if tile.is_locked {
+        result.tile_error(canvas.job.picture, number) == @pairing.tiles[number].best.error
+      }
+    }
+  }
 
   // The search's count of the error is the error of the screen that it draws.
   claim if is_true(@pairing.palette, canvas) {

@@ -8,6 +8,8 @@ import ./screen { Pair, Screen }
 
 pub type Palette = List<Frozen<Swatch>>
 
+pub spec fn colors_of(palette: Palette) -> [Color] { palette.map(swatch => swatch.color) }
+
 // A pair for a tile, and the error that the tile would have with it.
 pub data Choice { pair: Pair, error: Int }
 
@@ -146,7 +148,7 @@ pub spec fn is_true(palette: Palette, canvas: Canvas) -> Bool {
 // The screen has this palette, and each pixel shows the nearer of its tile's two colors.
 pub spec fn is_drawn(screen: Screen, canvas: Canvas, palette: Palette) -> Bool {
   screen.tiling == canvas.tiling
-    and screen.palette == palette.map(swatch => swatch.color)
+    and screen.palette == colors_of(palette)
     and every position, original in canvas.job.picture.pixels {
       pair = screen.pairs[screen.tiling.tile_of(position)]
       screen.shows_second[position]
@@ -172,7 +174,9 @@ pub fn Pairing.nearer(self, pair: Pair, index: Size) -> Size {
 
 // Draws each tile with the given pair.
 pub fn Pairing.screen(self, canvas: Canvas, take pairs: List<Pair>) -> Screen {
-  claim result.pairs == old pairs
+  claim result.tiling == canvas.tiling
+    and result.palette == colors_of(@palette)
+    and result.pairs == old pairs
   claim if is_true(@palette, canvas) { is_drawn(result, canvas, @palette) }
 
   shows_second = List.filled_by(canvas.indexes.size, position => {

@@ -1,6 +1,6 @@
 // A picture as the display holds it: one palette, two of its entries for each tile, and a bit for
 // each pixel. In this form there's no way to give a tile a third color.
-import ./job { Job }
+import ./job { Job, is_under }
 import ./legacy { difference }
 import ./picture { Color, Picture }
 import ./tiling { Tiling, sum_by_tiles }
@@ -36,6 +36,14 @@ pub spec fn Screen.total_error(self, original: Picture) -> Int {
 
 pub spec fn Screen.tile_error(self, original: Picture, number: Int) -> Int {
   @tiling.positions_in(number).sum(position => @error_at(original, position))
+}
+
+pub proof fn only_an_exact_tile_has_no_error(screen: Screen, original: Picture, number: Int) {
+  require original.pixels.size == screen.tiling.pixel_count()
+  claim (screen.tile_error(original, number) <= 0)
+    == every position in screen.tiling.positions_in(number) {
+      screen.color_at(position) == original.pixels[position]
+    }
 }
 
 pub proof fn tile_errors_add_up(screen: Screen, original: Picture) {
@@ -87,9 +95,20 @@ pub proof fn two_colors_per_tile(screen: Screen, a: Size, b: Size, c: Size) {
   claim pixels[a] == pixels[b] or pixels[a] == pixels[c] or pixels[b] == pixels[c]
 }
 
+// Every pixel of a locked tile shows its original color.
+pub spec fn Screen.keeps_locks(self, job: Job) -> Bool {
+  every position, original in job.picture.pixels {
+    @color_at(position) == original
+      or not is_under(job.locks, job.tiling, job.tiling.tile_of(position))
+  }
+}
+
 // Returns whether the screen has the job's shape, a palette that's small enough, and the original
 // color in every locked pixel.
 pub fn Screen.obeys(self, job: Job) -> Bool {
+  claim result
+    == (@tiling == job.tiling and @palette.size <= job.palette_size and @keeps_locks(job))
+
   if @tiling != job.tiling or @palette.size > job.palette_size { return false }
   shown = @picture().pixels
   every position, original in job.picture.pixels {

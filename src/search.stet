@@ -9,14 +9,30 @@ import ./draft { Draft, EdgeWeight, Goal }
 import ./exchange { best_exchange, exchanged, is_open }
 import ./job { Job }
 import ./legacy { has_measured_truly }
-import ./pairing { Pairing, Palette, best_is_unbeaten, is_true }
-import ./screen { Screen, tile_errors_add_up }
+import ./pairing { Pairing, best_is_unbeaten, colors_of, is_true }
+import ./picture { Color }
+import ./screen { Screen, only_an_exact_tile_has_no_error, tile_errors_add_up }
 
 // The search ends after a round that gains no more than one part in this many.
 const least_gain = 1000
 
+// The palette fits the display, and has each of an earlier one's locked colors at the same entry.
+pub spec fn keeps_limits(palette: [Color], earlier: [Color], job: Job) -> Bool {
+  earlier.size <= palette.size <= job.palette_size and every entry, color in earlier {
+    palette[entry] == color or not job.locked_colors.has(color)
+  }
+}
+
 pub fn improve(job: Job, baseline: Conversion, edge_weight: EdgeWeight) -> Screen {
   proved require baseline.screen.obeys(job)
+
+  // **Rule 2.** The palette stays within its size, and each locked color stays where it was.
+  claim result.tiling == job.tiling and keeps_limits(result.palette, baseline.screen.palette, job)
+
+  // **Rule 3.** Every locked pixel is exact.
+  claim if has_measured_truly() { result.keeps_locks(job) }
+
+  // **Rule 4.**
   claim if has_measured_truly() and baseline.has_errors_against(job.picture) {
     result.total_error(job.picture) <= baseline.screen.total_error(job.picture)
   }
@@ -27,12 +43,13 @@ pub fn improve(job: Job, baseline: Conversion, edge_weight: EdgeWeight) -> Scree
   // With the old palette, each tile's old pair is among those that are tried. So the search starts
   // at or under the ceiling.
   start = Pairing(canvas, baseline.screen.palette.map(color => canvas.swatch(color)))
-  prove start.palette.map(swatch => swatch.color) == baseline.screen.palette
+  prove colors_of(start.palette) == baseline.screen.palette
   prove if has_measured_truly() { is_true(start.palette, canvas) }
   proof if has_measured_truly() { old_palette_is_no_worse(start, canvas, baseline.screen) }
   var search = Search(canvas, start, goal)
   loop {
     invariant search.canvas.job == job and search.goal == goal
+    invariant search.first_colors == baseline.screen.palette
     invariant if has_measured_truly() { search.has_true_palette() }
     invariant if has_measured_truly() and baseline.has_errors_against(job.picture) {
       search.best.counted_error() <= goal.ceiling
@@ -41,14 +58,26 @@ pub fn improve(job: Job, baseline: Conversion, edge_weight: EdgeWeight) -> Scree
     before = search.score
     search.refine_entries(job)
     search.offer_colors(job)
-    if before - search.score <= before / least_gain { return search.screen() }
+    if before - search.score <= before / least_gain { break }
   }
+
+  screen = search.screen()
+  proof if has_measured_truly() { locked_tiles_are_exact(search, screen, baseline.screen) }
+  screen
 }
 
-type Search { canvas: Canvas, goal: Goal, best: Draft, score: Int }
+type Search {
+  canvas: Canvas,
+  goal: Goal,
+  best: Draft,
+  score: Int,
+  first_colors: ProofOnly<List<Color>>,
+}
+  claim keeps_limits(colors_of(@best.pairing.palette), @first_colors, @canvas.job)
   claim @best.is_for(@canvas)
   claim every method {
     @canvas == old @canvas
+      and @first_colors == old @first_colors
       and @goal == old @goal
       and @score <= old @score
       and if old @best.counted_error() <= @goal.ceiling { @best.counted_error() <= @goal.ceiling }
@@ -57,13 +86,14 @@ type Search { canvas: Canvas, goal: Goal, best: Draft, score: Int }
 spec fn Search.has_true_palette(self) -> Bool { is_true(@best.pairing.palette, @canvas) }
 
 fn Search.new(take canvas: Canvas, take start: Pairing, goal: Goal) -> Search {
-  proved require start.is_for(canvas)
+  proved require start.is_for(canvas), start.palette.size <= canvas.job.palette_size
+  claim result.first_colors == colors_of(old start.palette)
   claim result.canvas == old canvas and result.goal == goal and result.best.pairing == old start
   claim if old start.error <= goal.ceiling { result.best.counted_error() <= goal.ceiling }
 
   best = Draft(canvas, start, goal)
   score = best.score(canvas, goal)
-  Search { canvas, goal, best, score }
+  Search { canvas, goal, best, score, first_colors: proof_only(colors_of(old start.palette)) }
 }
 
 fn Search.screen(self) -> Screen { @best.screen(@canvas) }
@@ -71,6 +101,7 @@ fn Search.screen(self) -> Screen { @best.screen(@canvas) }
 // Tries each entry as the average of the pixels that show it. This is how the palette follows the
 // pairs that were chosen for their edges.
 fn Search.refine_entries(edit self, job: Job) {
+  proved require job == @canvas.job
   claim if has_measured_truly() and old @has_true_palette() { @has_true_palette() }
 
   for average in averages(job.picture.pixels, @screen().entries()) {
@@ -82,6 +113,7 @@ fn Search.refine_entries(edit self, job: Job) {
 
 // Edges are slow to weigh, so each color is only tried where it would lower the error most.
 fn Search.offer_colors(edit self, job: Job) {
+  proved require job == @canvas.job
   claim if has_measured_truly() and old @has_true_palette() { @has_true_palette() }
 
   blends = averages(job.picture.pixels, @screen().entries()).map(average => average.color)
@@ -93,6 +125,7 @@ fn Search.offer_colors(edit self, job: Job) {
 }
 
 fn Search.try_exchange(edit self, entry: Size, take newcomer: Frozen<Swatch>) {
+  proved require is_open(@canvas.job, @best.pairing.palette, entry)
   claim if old @has_true_palette() and @canvas.is_true(newcomer.value) { @has_true_palette() }
 
   pairing = Pairing(@canvas, exchanged(@best.pairing.palette, entry, newcomer))

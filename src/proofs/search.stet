@@ -2,8 +2,7 @@ part of search
 
 proof fn old_palette_is_no_worse(start: Pairing, canvas: Canvas, baseline: Screen) {
   require start.is_for(canvas), is_true(start.palette, canvas)
-  require baseline.tiling == canvas.tiling,
-    start.palette.map(swatch => swatch.color) == baseline.palette
+  require baseline.tiling == canvas.tiling, colors_of(start.palette) == baseline.palette
   claim start.error <= baseline.total_error(canvas.job.picture)
 
   prove every number, tile in start.tiles {
@@ -13,4 +12,34 @@ proof fn old_palette_is_no_worse(start: Pairing, canvas: Canvas, baseline: Scree
   }
 
   tile_errors_add_up(baseline, canvas.job.picture)
+}
+
+// The old picture has each locked tile exactly, in colors that the search has kept. So that tile's
+// best pair has no error.
+proof fn locked_tiles_are_exact(search: Search, screen: Screen, baseline: Screen) {
+  spec canvas = search.canvas
+  spec job = canvas.job
+  spec pairing = search.best.pairing
+
+  require search.has_true_palette(), search.first_colors == baseline.palette
+  require baseline.tiling == job.tiling, baseline.keeps_locks(job), screen.tiling == job.tiling
+  require every number, tile in canvas.tiles {
+    if tile.is_locked {
+      screen.tile_error(job.picture, number) == pairing.tiles[number].best.error
+    }
+  }
+
+  claim screen.keeps_locks(job)
+
+  prove every number, tile in canvas.tiles {
+    if tile.is_locked {
+      every position in job.tiling.positions_in(number) {
+        screen.color_at(position) == job.picture.pixels[position]
+      }
+    }
+  } by {
+    best_is_unbeaten(pairing, canvas, number, baseline)
+    only_an_exact_tile_has_no_error(baseline, job.picture, number)
+    only_an_exact_tile_has_no_error(screen, job.picture, number)
+  }
 }
