@@ -28,11 +28,15 @@ pub fn Comparison.new(take job: Job, edge_weight: EdgeWeight) -> Comparison uses
         <= result.baseline.screen.total_error(job.picture)
   }
 
+  // The search's picture passes both checks. Only a fault in the C can fail one.
+  claim before conversion.reject_screen() { not search.improve called or not has_measured_truly() }
+  claim before reject_total() { not has_measured_truly() }
+
   baseline = Conversion.measure(job, legacy.convert(job))
   improved = Conversion.measure(job, search.improve(job, baseline, edge_weight))
-  if improved.total_error() > baseline.total_error() {
-    panic("the search did worse than the old converter")
-  }
+  if improved.total_error() > baseline.total_error() { reject_total() }
 
   Comparison { job, baseline, improved }
 }
+
+fn reject_total() -> never { panic("the search did worse than the old converter") }

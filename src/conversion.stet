@@ -24,12 +24,14 @@ pub fn Conversion.measure(job: Job, take screen: Screen) -> Conversion {
   claim result.screen == old screen and result.screen.obeys(job)
   claim if has_measured_truly() { result.has_errors_against(job.picture) }
 
-  if not screen.obeys(job) { panic("a converter broke a lock or the display's limits") }
+  if not screen.obeys(job) { reject_screen() }
   shown = screen.picture().pixels
   errors = Legacy.differences(job.picture.pixels, shown)
   added_edges = edges.total(job.tiling, job.picture.pixels, shown)
   Conversion { screen, errors, added_edges }
 }
+
+fn reject_screen() -> never { panic("a converter broke a lock or the display's limits") }
 
 pub fn Conversion.total_error(self) -> Int {
   claim result == @errors.sum()
