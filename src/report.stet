@@ -1,10 +1,10 @@
 // What the command writes and prints.
 import ./comparison { Comparison }
 import ./conversion { Conversion }
+import ./grid
 import ./legacy { Difference }
 import ./picture { Color, Picture, rgb }
 import ./ppm
-import ./screen { Screen }
 
 pub data Output { name: Text, contents: List<u8> }
 
@@ -25,32 +25,14 @@ fn files_for(prefix: Str, conversion: Conversion) -> List<Output> {
   screen = conversion.screen
   errors = conversion.errors.map(error => Int(error))
   [
-    Output { name: "{prefix}.txt", contents: screen_text(screen).into_bytes() },
+    Output { name: "{prefix}.txt", contents: grid.of_screen(screen).into_bytes() },
     Output { name: "{prefix}.ppm", contents: ppm.encode(screen.picture()) },
     Output {
       name: "{prefix}-errors.txt",
-      contents: grid(errors, screen.tiling.width).into_bytes(),
+      contents: grid.of_numbers(errors, screen.tiling).into_bytes(),
     },
     Output { name: "{prefix}-errors.ppm", contents: ppm.encode(heat_map(conversion)) },
   ]
-}
-
-// The palette is in the same file as its grid, so that the two can't be mismatched.
-fn screen_text(screen: Screen) -> Text {
-  palette = screen.palette.map(color => Int(color).hex(6)).join(" ")
-  "palette {palette}\n{grid(screen.entries(), screen.tiling.width)}"
-}
-
-// Writes a line for each row, with the columns lined up.
-fn grid(numbers: [Int], width: Int) -> Text {
-  digits = "{numbers.max() else 0}".size
-  var text = ""
-  for row in numbers.chunks(width) {
-    text.add(row.map(number => "{number}".pad_start(digits)).join(" "))
-    text.add("\n")
-  }
-
-  text
 }
 
 fn heat_map(conversion: Conversion) -> Picture {
