@@ -2,6 +2,8 @@
 // reads the text will find in it.
 part proofs/grid
 
+import codec
+import ./picture { Color, channels }
 import ./screen { Screen }
 import ./tiling { Tiling }
 
@@ -12,12 +14,18 @@ spec fn is_row(line: [u8], numbers: [Int]) -> Bool {
   words(line) == numbers.map(number => signed_decimal(number))
 }
 
+// There's a line for each row and a word for each pixel, and nothing after the last line's end.
+spec fn has_shape(lines: [[u8]], tiling: Tiling) -> Bool {
+  lines.size == tiling.height + 1
+    and lines[tiling.height].size == 0
+    and every y in 0..tiling.height { words(lines[y]).size == tiling.width }
+}
+
 // The text has a line for each row of pixels, and those lines have these numbers.
 pub spec fn has_numbers(text: [u8], numbers: [Int], tiling: Tiling) -> Bool {
   lines = text.parts('\n')
   numbers.size == tiling.pixel_count()
-    and lines.size == tiling.height + 1
-    and lines[tiling.height].size == 0
+    and has_shape(lines, tiling)
     and every y in 0..tiling.height {
       is_row(lines[y], numbers[y * tiling.width..(y + 1) * tiling.width])
     }
@@ -59,8 +67,87 @@ fn row(numbers: [Int], digits: Int) -> Text {
   cells.join(" ")
 }
 
+// The colors that a grid's first line lists after the word "palette".
+spec fn palette_in(text: [u8]) -> [Int?] {
+  listed = words(text.parts('\n')[0])
+  if listed.size == 0 or listed[0] != "palette" { return [] }
+  listed[1..].map(word => color_named(word))
+}
+
+spec fn color_named(word: [u8]) -> Int? {
+  some([red, green, blue]) = codec.hex_decoded(word) else return none
+  Int(red) * 0x10000 + Int(green) * 0x100 + Int(blue)
+}
+
+// The color that the display finds for a pixel, by looking its number up in that list.
+pub spec fn color_in(text: [u8], x: Int, y: Int) -> Int? {
+  line = try text.parts('\n').get(y + 1)
+  entry = try parsed_int(try words(line).get(x))
+  try palette_in(text).get(entry)
+}
+
+// The text has the screen's palette, and a line for each row that gives each pixel its color.
+pub spec fn shows(text: [u8], screen: Screen) -> Bool {
+  tiling = screen.tiling
+  palette_in(text) == screen.palette.map(color => some(Int(color)))
+    and has_shape(text.parts('\n')[1..], tiling)
+    and every y in 0..tiling.height {
+      every x in 0..tiling.width {
+        color_in(text, x, y) == Int(screen.color_at(y * tiling.width + x))
+      }
+    }
+}
+
 // The palette is in the same file as its grid, so that the two can't be mismatched.
 pub fn of_screen(screen: Screen) -> Text {
-  palette = screen.palette.map(color => Int(color).hex(6)).join(" ")
-  "palette {palette}\n{of_numbers(screen.entries(), screen.tiling)}"
+  claim shows(result, screen)
+
+  header = palette_line(screen.palette)
+  entries = screen.entries()
+  rows = of_numbers(entries, screen.tiling)
+  proof header_and_rows_show(header, rows, entries, screen)
+  "{header}\n{rows}"
+}
+
+fn palette_line(palette: [Color]) -> Text {
+  claim palette_in(result) == palette.map(color => some(Int(color))) and not result.bytes.has('\n')
+
+  names = palette.map(color => name_of(color))
+  proof names_make_a_palette(names, palette)
+  "palette {names.join(" ")}"
+}
+
+fn name_of(color: Color) -> Text {
+  claim is_cell(result, result) and color_named(result) == Int(color)
+
+  name = codec.hex(channels(color))
+  proof codec.hex_digits_match_bytes(channels(color))
+  proof parts_one(name, ' ')
+  name
+}
+
+// **Rules 1 and 2,** as the display reads them. Of any three pixels in a tile, two have the same
+// color, and it's one that the first line lists.
+pub proof fn text_has_two_colors_per_tile(
+  text: [u8],
+  screen: Screen,
+  xs: [Size; 3],
+  ys: [Size; 3],
+) {
+  spec tiling = screen.tiling
+
+  require shows(text, screen)
+  require every x in xs {
+    x < tiling.width and x / tiling.tile.width == xs[0] / tiling.tile.width
+  }
+
+  require every y in ys {
+    y < tiling.height and y / tiling.tile.height == ys[0] / tiling.tile.height
+  }
+
+  spec a = color_in(text, xs[0], ys[0])
+  spec b = color_in(text, xs[1], ys[1])
+  spec c = color_in(text, xs[2], ys[2])
+  claim a == b or a == c or b == c
+  claim a is not none and palette_in(text).has(a)
 }

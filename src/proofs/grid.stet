@@ -47,3 +47,44 @@ proof fn one_more_line(text: [u8], line: [u8]) {
 
   claim (text + line + ['\n']).parts('\n') == lines[..lines.size - 1] + [line, []]
 }
+
+proof fn names_make_a_palette(names: [[u8]], palette: [Color]) {
+  require names.size == palette.size
+  require every at, name in names {
+    is_cell(name, name) and color_named(name) == Int(palette[at])
+  }
+
+  spec line = "palette ".bytes + names.join(" ")
+  claim palette_in(line) == palette.map(color => some(Int(color))) and not line.has('\n')
+
+  cells_join(names, names)
+  words_join("palette", names.join(" "))
+  parts_one("palette", ' ')
+  parts_one(line, '\n')
+  prove words(line) == ["palette".bytes] + names
+}
+
+proof fn header_and_rows_show(header: [u8], rows: [u8], entries: [Int], screen: Screen) {
+  spec tiling = screen.tiling
+  spec text = header + ['\n'] + rows
+
+  require palette_in(header) == screen.palette.map(color => some(Int(color))), not header.has('\n')
+  require has_numbers(rows, entries, tiling)
+  require every position, entry in entries {
+    screen.palette.get(entry) == screen.color_at(position)
+  }
+
+  claim shows(text, screen)
+
+  parts_join(header, '\n', rows)
+  prove palette_in(text) == palette_in(header)
+  prove text.parts('\n')[1..] == rows.parts('\n')
+  prove every y in 0..tiling.height {
+    every x in 0..tiling.width {
+      color_in(text, x, y) == Int(screen.color_at(y * tiling.width + x))
+    }
+  } by {
+    prove words(rows.parts('\n')[y])[x] == signed_decimal(entries[y * tiling.width + x])
+    int_reads_back(entries[y * tiling.width + x], 0)
+  }
+}
