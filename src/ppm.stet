@@ -93,8 +93,36 @@ pub fn decode(bytes: [u8]) -> Picture {
   Picture { width, height, pixels }
 }
 
+spec fn header(width: Int, height: Int) -> [u8] { "P6\n{width} {height}\n255\n" }
+
+// The bytes are a binary picture of this size, with a byte for each sample.
+pub spec fn has_size(bytes: [u8], width: Int, height: Int) -> Bool {
+  header(width, height).is_prefix_of(bytes)
+    and bytes.size == header(width, height).size + 3 * (width * height)
+}
+
+// The color at a position in such a picture.
+pub spec fn color_in(bytes: [u8], width: Int, height: Int, position: Int) -> Int? {
+  at = header(width, height).size + 3 * position
+  Int(try bytes.get(at)) * 0x10000 + Int(try bytes.get(at + 1)) * 0x100 + Int(try bytes.get(at + 2))
+}
+
 pub fn encode(image: Picture) -> List<u8> {
+  claim has_size(result, image.width, image.height)
+  claim every position, color in image.pixels {
+    color_in(result, image.width, image.height, position) == Int(color)
+  }
+
   var bytes = "P6\n{image.width} {image.height}\n255\n".into_bytes()
-  for color in image.pixels { bytes.extend(channels(color)) }
+  spec start = header(image.width, image.height)
+  for done, color in image.pixels {
+    invariant start.is_prefix_of(bytes) and bytes.size == start.size + 3 * done
+    invariant every position in 0..done {
+      color_in(bytes, image.width, image.height, position) == Int(image.pixels[position])
+    }
+
+    bytes.extend(channels(color))
+  }
+
   bytes
 }

@@ -8,7 +8,18 @@ import ./ppm
 
 pub data Output { name: Text, contents: List<u8> }
 
+// The line gives the sum of the conversion's errors as its total.
+spec fn totals(label: [u8], conversion: Conversion) -> [u8] {
+  label
+    + ": total error "
+    + decimal_with_commas(conversion.errors.sum())
+    + "; tile edges "
+    + decimal_with_commas(conversion.added_edges)
+}
+
 pub fn summary(comparison: Comparison) -> Text {
+  claim result == totals("old", comparison.baseline) + "\n" + totals("new", comparison.improved)
+
   summary_line("old", comparison.baseline) + "\n" + summary_line("new", comparison.improved)
 }
 
@@ -17,11 +28,37 @@ fn summary_line(label: Str, conversion: Conversion) -> Text {
   "{label}: total error {error}; tile edges {conversion.added_edges.with_commas()}"
 }
 
+// **Rule 5.** The grid and the preview both show the conversion's screen. One map has its errors,
+// and the other is black just where there's none.
+spec fn describe(files: [Output], prefix: [u8], conversion: Conversion) -> Bool {
+  [text, preview, errors, map] = files else return false
+  screen = conversion.screen
+  (width, height) = (screen.tiling.width, screen.tiling.height)
+  text.name == prefix + ".txt"
+    and preview.name == prefix + ".ppm"
+    and errors.name == prefix + "-errors.txt"
+    and map.name == prefix + "-errors.ppm"
+    and grid.shows(text.contents, screen)
+    and grid.has_numbers(errors.contents, conversion.errors.map(error => Int(error)), screen.tiling)
+    and ppm.has_size(preview.contents, width, height)
+    and ppm.has_size(map.contents, width, height)
+    and every position, error in conversion.errors {
+      ppm.color_in(preview.contents, width, height, position) == Int(screen.color_at(position))
+        and (ppm.color_in(map.contents, width, height, position) == 0) == (error == 0)
+    }
+}
+
 pub fn outputs(comparison: Comparison) -> List<Output> {
+  claim result.size == 8
+  claim describe(result[..4], "old", comparison.baseline)
+  claim describe(result[4..], "new", comparison.improved)
+
   files_for("old", comparison.baseline) + files_for("new", comparison.improved)
 }
 
 fn files_for(prefix: Str, conversion: Conversion) -> List<Output> {
+  claim describe(result, prefix, conversion)
+
   screen = conversion.screen
   errors = conversion.errors.map(error => Int(error))
   [
