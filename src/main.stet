@@ -29,25 +29,75 @@ Options is cli.Cli {
   locks as "--lock COLUMN,ROW"
 }
 
+// Only `save` changes files, and only `run` calls it.
+claim never uses files except [files.read, save]
+claim never uses save except [run]
+
 data WouldOverwrite { name: Text }
 
+fn place_of(output: Output, folder: Path) -> Path { "{folder}/{output.name}" }
+
 fn save(outputs: [Output], folder: Path, original: Path) {
+  // **Rule 6.** Nothing is removed or replaced until it's known not to be the original.
+  claim before io.remove(path, _) { io.is_same_file(original, path) returned false }
+  claim before io.save(path, _, _) { io.is_same_file(original, path) returned false }
+  claim never uses files except [files.read, io.make_folders, io.lock, io.remove, io.save]
+
+  // Each output is saved under its own name, and nothing else is saved.
+  claim before io.save(path, contents, _) {
+    any output in outputs {
+      path == place_of(output, folder) and contents == output.contents
+    }
+  }
+
+  claim if succeeds {
+    every output in outputs {
+      io.save(place_of(output, folder), output.contents) returned _
+    }
+  }
+
   io.make_folders(folder)
 
   // Two runs take turns, so that the folder doesn't end up with some files from each.
   _lock = io.lock("{folder}/")
   for output in outputs {
-    if io.is_same_file(original, "{folder}/{output.name}") {
+    if io.is_same_file(original, place_of(output, folder)) {
       fail WouldOverwrite { name: output.name }
     }
   }
 
   // If this run is cut short, its grids mustn't be left beside an earlier run's error maps.
-  for output in outputs { io.remove("{folder}/{output.name}") }
-  for output in outputs { io.save("{folder}/{output.name}", output.contents) }
+  for output in outputs { io.remove(place_of(output, folder)) }
+  for output in outputs { io.save(place_of(output, folder), output.contents) }
+}
+
+// The job has the picture that was read from the artist's file, and the options that were given.
+spec fn is_asked_for(job: Job, options: Options) -> Bool {
+  job.tiling.tile == options.tile
+    and job.palette_size == options.colors
+    and job.locks == options.locks
+    and any io.read(path, _) returned bytes {
+      path == options.picture.path() and ppm.decode(bytes) returned job.picture
+    }
 }
 
 fn run(options: Options) {
+  // **Rules 3 and 5.** The files are those of one comparison, of the job that was asked for. A
+  // refused lock leaves no job, so then nothing is written.
+  claim before save(outputs, folder, original) {
+    folder == options.out.path()
+      and original == options.picture.path()
+      and any Comparison.new(_, edges) returned comparison {
+        edges == options.edges
+          and is_asked_for(comparison.job, options)
+          and report.outputs(comparison) returned outputs
+      }
+  }
+
+  claim before Console.print(text) {
+    any report.outputs(comparison) returned _ { report.summary(comparison) returned text }
+  }
+
   picture = ppm.decode(io.read(options.picture.path()))
   job = Job(picture, options.tile, options.colors, options.locks)
   comparison = Comparison(job, options.edges)

@@ -164,28 +164,29 @@ test "bad files and options are refused" with scenarios {
 
 test "the original is never overwritten" with scenarios {
   with_tool(() => {
-    write_file("out/old.ppm", stripes)
-    expect run_command("out/old.ppm out/../out")
-      == refusal(2, "the picture is old.ppm in OUT, and would be overwritten")
-    expect read_file("out/old.ppm") == stripes and read_file("out/old.txt") is none
+    name = each(output_names)
+    write_file("out/{name}", stripes)
+    expect run_command("out/{name} out/../out")
+      == refusal(2, "the picture is {name} in OUT, and would be overwritten")
+    expect read_file("out/{name}") == stripes
+    expect output_names.all(other => other == name or read_file("out/{other}") is none)
   })
 }
 
 test "a run that's cut short never leaves its files beside an earlier run's" with scenarios {
   with_tool(() => {
-    names = ["old.txt", "old-errors.txt", "new.txt", "new-errors.txt"]
     expect run_command("in.ppm out --colors 2").exit_code == 0
-    earlier = names.map(name => read_file("out/{name}"))
+    earlier = output_names.map(name => scenarios.read_file_bytes("out/{name}"))
 
     var exit_code: Int? = none
     simulate(() => {
       exit_code = run_command("in.ppm out --colors 3 --tile 2x1").exit_code
     })
 
-    left = names.map(name => read_file("out/{name}"))
+    left = output_names.map(name => scenarios.read_file_bytes("out/{name}"))
 
     expect run_command("in.ppm whole --colors 3 --tile 2x1").exit_code == 0
-    later = names.map(name => read_file("whole/{name}"))
+    later = output_names.map(name => scenarios.read_file_bytes("whole/{name}"))
     expect left.all(file => file is none or earlier.has(file))
       or left.all(file => file is none or later.has(file))
     if exit_code == 0 { expect left == later }

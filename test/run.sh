@@ -12,3 +12,16 @@ code=0
 "$PROGRAM" link.ppm out 2> err || code=$?
 test "$code" = 2
 grep -q 'would be overwritten' err
+
+# Nor when a name in OUT is a link to it, of either kind.
+cp in.ppm kept.ppm
+mkdir hard soft
+ln in.ppm hard/new.ppm
+ln -s ../in.ppm soft/new.ppm
+for folder in hard soft; do
+  code=0
+  "$PROGRAM" in.ppm "$folder" 2> err || code=$?
+  test "$code" = 2
+  test "$(ls "$folder")" = new.ppm
+  cmp in.ppm kept.ppm
+done
