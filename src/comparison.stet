@@ -28,6 +28,11 @@ pub fn Comparison.new(take job: Job, edge_weight: EdgeWeight) -> Comparison uses
         <= result.baseline.screen.total_error(job.picture)
   }
 
+  // If the old converter left the picture as it was, so does the search.
+  claim if has_measured_truly() and result.baseline.screen.is_exactly(job.picture) {
+    result.improved.screen.is_exactly(job.picture)
+  }
+
   // The search's picture passes both checks. Only a fault in the C can fail one.
   claim before conversion.reject_screen() { not search.improve called or not has_measured_truly() }
   claim before reject_total() { not has_measured_truly() }

@@ -18,6 +18,13 @@ test "both pictures keep every rule" (recipe: Recipe, edge_weight: EdgeWeight) {
 
     tiles = model.tiles(job, shown)
     expect tiles.all((_, colors) => Set.of(colors).size <= 2)
+    for tile, colors in tiles {
+      for at, original in originals[tile] {
+        nearest = colors.map(color => model.difference(original, color)).min()
+        expect model.difference(original, colors[at]) == nearest
+      }
+    }
+
     for tile in model.locked_tiles(job.locks) { expect tiles.get(tile) == originals.get(tile) }
   }
 

@@ -34,6 +34,10 @@ pub spec fn Screen.total_error(self, original: Picture) -> Int {
   range_list(0, original.pixels.size).sum(position => @error_at(original, position))
 }
 
+pub spec fn Screen.is_exactly(self, original: Picture) -> Bool {
+  every position, color in original.pixels { @color_at(position) == color }
+}
+
 pub spec fn Screen.tile_error(self, original: Picture, number: Int) -> Int {
   @tiling.positions_in(number).sum(position => @error_at(original, position))
 }

@@ -23,8 +23,18 @@ pub TileSize is FromText {
 // numbered in the same order as pixels.
 pub data Tiling { width: Length, height: Length, tile: TileSize }
 
-pub fn Tiling.columns(self) -> Int { @width.ceil_div(@tile.width) }
-pub fn Tiling.rows(self) -> Int { @height.ceil_div(@tile.height) }
+pub fn Tiling.columns(self) -> Int {
+  claim result == (@width - 1) / @tile.width + 1  // The last column has the last pixel.
+
+  @width.ceil_div(@tile.width)
+}
+
+pub fn Tiling.rows(self) -> Int {
+  claim result == (@height - 1) / @tile.height + 1
+
+  @height.ceil_div(@tile.height)
+}
+
 pub fn Tiling.tile_count(self) -> Int { @columns() * @rows() }
 pub fn Tiling.pixel_count(self) -> Int { @width * @height }
 
