@@ -64,7 +64,6 @@ pub fn Canvas.new(job: Job) -> Canvas {
   spec bare = tiles
   borders = edges.borders(job.tiling)
   for at, original in edges.contrasts(job.picture.pixels, borders) {
-    invariant tiles.size == bare.size
     invariant every number, tile in tiles {
       tile.start == bare[number].start
         and tile.end == bare[number].end

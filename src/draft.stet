@@ -51,17 +51,9 @@ pub fn Draft.new(canvas: Canvas, take pairing: Pairing, goal: Goal) -> Draft {
   choices = pairing.tiles.map(tile => tile.best)
   entries = List<Size>.filled(canvas.pixels.size, 0)
   var draft = Draft { pairing, choices, entries, contrasts }
-  for number, tile in canvas.tiles {
-    invariant draft.choices.sum(choice => choice.error) == old pairing.error
+  for number, tile in canvas.tiles { draft.paint(number, tile) }
 
-    draft.paint(number, tile)
-  }
-
-  while draft.soften_edges(canvas, goal) {
-    invariant if old pairing.error <= goal.ceiling {
-      draft.choices.sum(choice => choice.error) <= goal.ceiling
-    }
-  }
+  while draft.soften_edges(canvas, goal) {}
 
   draft
 }

@@ -120,10 +120,7 @@ fn palette_line(palette: [Color]) -> Text {
 fn name_of(color: Color) -> Text {
   claim is_cell(result, result) and color_named(result) == Int(color)
 
-  name = codec.hex(channels(color))
-  proof codec.hex_digits_match_bytes(channels(color))
-  proof parts_one(name, ' ')
-  name
+  codec.hex(channels(color))
 }
 
 // **Rules 1 and 2,** as the display reads them. Of any three pixels in a tile, two have the same

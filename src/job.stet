@@ -157,7 +157,6 @@ pub fn Job.new(
     prove is_covered(column, row, locks) == is_under(locks, tiling, number)
     if not is_covered(column, row, locks) { continue }
     colors = Set.of(positions.map(position => picture.pixels[position]))
-    prove number == row * tiling.columns() + column
     prove every color in colors { colors_in(picture, tiling, number).has(color) }
     prove if colors.size > 2 { has_three(colors_in(picture, tiling, number)) } by {
       spec keys = colors.keys()

@@ -69,10 +69,6 @@ fn choices_for(tile: Tile, palette: Palette) -> List<Choice> {
 
   var choices = List<Choice>()
   for second in 0..palette.size {
-    invariant every b in 0..second {
-      every a in 0..=b { lists(choices, a, b) }
-    }
-
     for first in 0..second + 1 {
       invariant every b in 0..second {
         every a in 0..=b { lists(choices, a, b) }

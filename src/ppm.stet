@@ -117,6 +117,8 @@ pub fn encode(image: Picture) -> List<u8> {
   spec start = header(image.width, image.height)
   for done, color in image.pixels {
     invariant start.is_prefix_of(bytes) and bytes.size == start.size + 3 * done
+
+    // Adding a pixel leaves the earlier ones as they were.
     invariant every position in 0..done {
       color_in(bytes, image.width, image.height, position) == Int(image.pixels[position])
     }

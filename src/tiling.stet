@@ -85,7 +85,6 @@ pub fn Tiling.positions_by_tile(self) -> List<List<Size>> {
 
   var tiles = List.filled(@tile_count(), List<Size>())
   for position in 0..@pixel_count() {
-    invariant tiles.size == @tile_count()
     invariant every number, positions in tiles {
       positions == range_list(0, position).filter(earlier => @tile_of(earlier) == number)
     }

@@ -4,11 +4,7 @@ part of grid
 // It has just this word, and can't end a line.
 spec fn is_cell(cell: [u8], word: [u8]) -> Bool { words(cell) == [word] and not cell.has('\n') }
 
-proof fn words_join(a: [u8], b: [u8]) {
-  claim words(a + [' '] + b) == words(a) + words(b)
-
-  parts_join(a, ' ', b)
-}
+proof fn words_join(a: [u8], b: [u8]) { claim words(a + [' '] + b) == words(a) + words(b) }
 
 proof fn padded_word_is_a_cell(word: [u8], padding: Int) {
   require word.size > 0, not word.has(' '), not word.has('\n')
@@ -17,9 +13,6 @@ proof fn padded_word_is_a_cell(word: [u8], padding: Int) {
   if padding > 0 {
     padded_word_is_a_cell(word, padding - 1)
     words_join([], repeated_byte(' ', padding - 1) + word)
-    prove repeated_byte(' ', padding) + word == [' '] + (repeated_byte(' ', padding - 1) + word)
-  } else {
-    parts_one(word, ' ')
   }
 }
 
@@ -58,8 +51,6 @@ proof fn names_make_a_palette(names: [[u8]], palette: [Color]) {
   claim palette_in(line) == palette.map(color => some(Int(color))) and not line.has('\n')
 
   cells_join(names, names)
-  words_join("palette", names.join(" "))
-  parts_one("palette", ' ')
   parts_one(line, '\n')
   prove words(line) == ["palette".bytes] + names
 }
@@ -76,15 +67,11 @@ proof fn header_and_rows_show(header: [u8], rows: [u8], entries: [Int], screen: 
 
   claim shows(text, screen)
 
-  parts_join(header, '\n', rows)
-  prove palette_in(text) == palette_in(header)
-  prove text.parts('\n')[1..] == rows.parts('\n')
   prove every y in 0..tiling.height {
     every x in 0..tiling.width {
       color_in(text, x, y) == Int(screen.color_at(y * tiling.width + x))
     }
   } by {
     prove words(rows.parts('\n')[y])[x] == signed_decimal(entries[y * tiling.width + x])
-    int_reads_back(entries[y * tiling.width + x], 0)
   }
 }
