@@ -17,7 +17,7 @@ pub type Canvas {
   pub readonly tiles: List<Tile>,
   pub readonly pixels: List<Color>,
   pub readonly indexes: List<Size>,  // by position
-  pub readonly job: ProofOnly<Job>,
+  pub readonly job: ProofOnly<Job>,  // what it was made from, which only claims read
 }
   claim @tiling == @job.tiling and @tiles.size == @tiling.tile_count()
   claim @indexes.size == @tiling.pixel_count()
@@ -84,6 +84,7 @@ pub fn Canvas.new(job: Job) -> Canvas {
 // copy of the C module's formula.
 pub data Swatch { color: Color, differences: List<Difference> }
 
+// The swatch has its own color's differences from this canvas's pixels.
 pub spec fn Canvas.is_true(self, swatch: Swatch) -> Bool {
   are_differences_from(swatch.differences, swatch.color, @pixels)
 }

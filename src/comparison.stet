@@ -16,7 +16,8 @@ pub type Comparison {
   // **Rule 4.** The new picture's total error is no more than the old one's.
   claim @improved.errors.sum() <= @baseline.errors.sum()
 
-// It can't reach a clock, a random number or a file, so the same job gives the same pictures.
+// It can't reach a clock, a random number or a file, so the pictures depend only on its arguments
+// and the C's answers.
 pub fn Comparison.new(take job: Job, edge_weight: EdgeWeight) -> Comparison uses Legacy {
   claim result.job == old job
 

@@ -136,7 +136,6 @@ pub spec fn Pairing.is_for(self, canvas: Canvas) -> Bool {
   }
 }
 
-// Each swatch has its own color's differences from the canvas's pixels.
 pub spec fn is_true(palette: Palette, canvas: Canvas) -> Bool {
   every swatch in palette { canvas.is_true(swatch.value) }
 }

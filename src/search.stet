@@ -32,7 +32,7 @@ pub fn improve(job: Job, baseline: Conversion, edge_weight: EdgeWeight) -> Scree
   // **Rule 3.** Every locked pixel is exact.
   claim if has_measured_truly() { result.keeps_locks(job) }
 
-  // **Rule 4.**
+  // **Rule 4.** The total error is no more than the old picture's.
   claim if has_measured_truly() and baseline.has_errors_against(job.picture) {
     result.total_error(job.picture) <= baseline.screen.total_error(job.picture)
   }
@@ -69,7 +69,7 @@ type Search {
   goal: Goal,
   best: Draft,
   score: Int,
-  first_colors: ProofOnly<List<Color>>,
+  first_colors: ProofOnly<List<Color>>,  // the palette that it started from
 }
   claim keeps_limits(colors_of(@best.pairing.palette), @first_colors, @canvas.job)
   claim @best.is_for(@canvas)

@@ -1,4 +1,6 @@
 // How the display cuts a picture into tiles.
+part proofs/tiling
+
 import ./picture { Length }
 
 pub data TileSize { width: Length, height: Length }
@@ -93,46 +95,6 @@ pub fn Tiling.positions_by_tile(self) -> List<List<Size>> {
   }
 
   tiles
-}
-
-// Each pixel is in just one tile, so a sum over the pixels can be taken tile by tile.
-pub proof fn sum_by_tiles(tiling: Tiling, term: fn(Int) -> Int) {
-  claim range_list(0, tiling.pixel_count()).sum(term)
-    == range_list(0, tiling.tile_count()).sum(number => tiling.positions_in(number).sum(term))
-
-  spec positions = range_list(0, tiling.pixel_count())
-  spec numbers = range_list(0, tiling.tile_count())
-  prove every number in numbers {
-    tiling.positions_in(number).sum(term)
-      == positions.sum(position => if tiling.tile_of(position) == number {
-        term(position)
-      } else {
-        0
-      })
-  } by {
-    unfold tiling.positions_in(number)
-    filter_sum(positions, position => tiling.tile_of(position) == number, term)
-  }
-
-  prove every position in positions {
-    term(position)
-      == numbers.sum(number => if tiling.tile_of(position) == number { term(position) } else { 0 })
-  } by {
-    sum_of_one(tiling.tile_count(), tiling.tile_of(position), term(position))
-  }
-
-  sum_by_rows_or_columns(
-    positions,
-    numbers,
-    (position, number) => if tiling.tile_of(position) == number { term(position) } else { 0 },
-    term,
-    number => tiling.positions_in(number).sum(term),
-  )
-}
-
-proof fn sum_of_one(count: Int, chosen: Int, value: Int) {
-  claim range_list(0, count).sum(number => if chosen == number { value } else { 0 })
-    == if 0 <= chosen < count { value } else { 0 }
 }
 
 test "tiles at the right and the bottom are cut short" {

@@ -1,5 +1,7 @@
+// Why the search can do as well as the old converter, in the whole picture and in locked tiles.
 part of search
 
+// With the old palette, no tile's best pair is worse than the pair that the old converter gave it.
 proof fn old_palette_is_no_worse(start: Pairing, canvas: Canvas, baseline: Screen) {
   require start.is_for(canvas), is_true(start.palette, canvas)
   require baseline.tiling == canvas.tiling, colors_of(start.palette) == baseline.palette
