@@ -3,7 +3,8 @@
 ## Open questions
 - **The old C module wasn't supplied.** The one in legacy/ is written from SPEC.md's description of
   it. If the club's own turns up, it can go behind the same glue, as long as it keeps the promises
-  in legacy/oldconv.h.
+  in legacy/oldconv.h. If its formula differs, `difference` in src/legacy.stet has to follow it, as
+  do README.md and the tests' copies.
 - **Did the old converter know about locks?** Here it does, and puts the locked colors in its palette
   first. Otherwise it could spend their entries elsewhere, and no picture might meet rules 3 and 4
   together.

@@ -46,22 +46,54 @@ Large palettes and tiny tiles are slow: at 320×200, 64 colors take 25 seconds, 
 and over a gigabyte.
 
 ## What's proved
-- In both pictures, no tile has more than two colors, and every color is from that picture's palette.
-- Given the C module's differences, the pair that's found as a tile's best, before edges are weighed,
-  has the least error of any in the palette.
-- Once the search's own count of the error is within the old converter's total, neither softening
-  edges nor exchanging a color takes it over.
+The proofs start from the picture and the options once they've been read, and end at the bytes that
+are handed over to be saved. They're about runs that get that far, so they don't show that a run
+finishes.
+
+Whatever the C does:
+- In old.txt and new.txt, read as text, no tile has more than two colors, and every color is from
+  the palette on the first line. That palette and the grid are exactly the converter's own.
+- Each preview shows the same colors as its grid. Each printed total error is the sum of its error
+  grid, and each heat map is black just where that grid has 0.
+- The search keeps the palette within `--colors`, and never exchanges a locked color.
+- Locks are refused just when one is outside the picture, a locked tile has more than two colors, or
+  the locked tiles have more colors than the palette holds. Then nothing is written.
+- What's saved is the eight files of one comparison, made from the picture and the options that were
+  given. No file is removed or replaced unless it was first found not to be the original.
+
+A proof can't read C. So the rest suppose that the C's differences follow the formula above, which is
+only tested:
+- Each number in an error grid is the difference between the original's pixel and the one that's
+  shown there.
+- The pair that's found as a tile's best, before edges are weighed, has the least error of any in the
+  palette.
+- The search's own count of the error is the error of the picture that it returns, and that's no more
+  than the old converter's.
+- The search leaves every pixel of a locked tile exact.
+- So the new picture always passes the checks below.
+- If the old converter leaves a picture unchanged, so does the search.
 
 ## What's checked on every run
 Before anything is written, both pictures are checked, and measured again by the C module. It's
-proved that the comparison which the files are made from has passed these checks. If one failed, the
-program would stop with a panic. That they do pass is only tested.
+proved that the comparison which the files are made from has passed these checks, whatever the C
+does. Only a fault in the C can fail one, and the program would then stop with a panic.
 - The palette is no larger than `--colors`.
 - Every pixel of a locked tile has its original color.
 - The new picture's total error is no more than the old one's.
 
 ## What's only tested
-All of the C, reading the picture and the options, refusing locks, choosing exchanges, measuring
-edges, and writing the files without overwriting the original. The search's parts are compared with
-slow, plain versions on generated pictures, and a script checks the rules from the built program's
-files. The search stops when it no longer gains, so it may miss the best palette.
+- All of the C: its measure, its choice of colors, that its own picture passes the checks, and that
+  it leaves alone a picture which the display can already show.
+- Reading the picture and the options.
+- That the search ends, and that no index or sum goes out of range on the way. Those are guarded, so
+  one that did would stop the program before it wrote anything.
+- How good the new picture is: choosing exchanges, and measuring and softening edges. The search
+  stops when it no longer gains, so it may miss the best palette.
+- That the same picture and options give the same files. The compiler does check that converting
+  reaches nothing but the C.
+- The heat map's scale, and what's left after a disk fault or two runs at once.
+
+The old converter, the refusal of locks and the search's parts are compared with slow, plain versions
+on generated jobs. Those have up to 9×9 pixels and 20 entries, with near colors, ties and ranges of
+locks. The rules are also checked from the files alone, for those jobs and, by a script, for
+full-size pictures.
