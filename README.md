@@ -55,6 +55,7 @@ Whatever the C does:
   the palette on the first line. That palette and the grid are exactly the converter's own.
 - Each preview shows the same colors as its grid. Each printed total error is the sum of its error
   grid, and each heat map is black just where that grid has 0.
+- The old picture is the C's own answer for the picture, the limits and exactly the locked colors.
 - The search keeps the palette within `--colors`, and never exchanges a locked color.
 - Locks are refused just when one is outside the picture, a locked tile has more than two colors, or
   the locked tiles have more colors than the palette holds. Then nothing is written.
@@ -91,7 +92,8 @@ does. Only a fault in the C can fail one, and the program would then stop with a
   stops when it no longer gains, so it may miss the best palette.
 - That the same picture and options give the same files. The compiler does check that converting
   reaches nothing but the C.
-- The heat map's scale, and what's left after a disk fault or two runs at once.
+- The heat map's scale, the paths that the files get, and what's left after a disk fault or two runs
+  at once.
 
 The old converter, the refusal of locks and the search's parts are compared with slow, plain versions
 on generated jobs. Those have up to 9×9 pixels and 20 entries, with near colors, ties and ranges of

@@ -29,6 +29,9 @@ pub fn Comparison.new(take job: Job, edge_weight: EdgeWeight) -> Comparison uses
         <= result.baseline.screen.total_error(job.picture)
   }
 
+  // The picture to beat is the old converter's own, for this job.
+  claim legacy.convert(job) returned result.baseline.screen
+
   // If the old converter left the picture as it was, so does the search.
   claim if has_measured_truly() and result.baseline.screen.is_exactly(job.picture) {
     result.improved.screen.is_exactly(job.picture)

@@ -59,10 +59,14 @@ pub type Job {
   pub readonly tiling: Tiling,
   pub readonly palette_size: PaletteSize,
   pub readonly locks: List<Lock>,
-  pub readonly locked_colors: List<Color>,  // Each is listed once.
+  pub readonly locked_colors: List<Color>,
 }
   claim @tiling.width == @picture.width and @tiling.height == @picture.height
   claim @locked_colors.size <= @palette_size
+
+  // The old converter needs its reserved colors to be different colors of the picture.
+  claim @locked_colors.all_distinct(color => color)
+  claim every color in @locked_colors { is_locked_color(color, @picture, @tiling, @locks) }
 
   // **Rule 3.** The display can keep the locks: the palette has room for all their colors, and no
   // locked tile has three.

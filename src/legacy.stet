@@ -61,5 +61,9 @@ pub spec fn has_measured_truly() -> Bool {
 
 // Returns the old converter's picture.
 pub fn convert(job: Job) -> Screen {
+  claim Legacy.convert(
+    job.tiling, job.picture.pixels, job.palette_size, job.locked_colors,
+  ) returned result
+
   Legacy.convert(job.tiling, job.picture.pixels, job.palette_size, job.locked_colors)
 }
