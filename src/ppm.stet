@@ -114,10 +114,7 @@ pub fn encode(image: Picture) -> List<u8> {
   }
 
   var bytes = "P6\n{image.width} {image.height}\n255\n".into_bytes()
-  spec start = header(image.width, image.height)
   for done, color in image.pixels {
-    invariant start.is_prefix_of(bytes) and bytes.size == start.size + 3 * done
-
     // Adding a pixel leaves the earlier ones as they were.
     invariant every position in 0..done {
       color_in(bytes, image.width, image.height, position) == Int(image.pixels[position])

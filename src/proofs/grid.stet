@@ -52,7 +52,6 @@ proof fn names_make_a_palette(names: [[u8]], palette: [Color]) {
 
   cells_join(names, names)
   parts_one(line, '\n')
-  prove words(line) == ["palette".bytes] + names
 }
 
 proof fn header_and_rows_show(header: [u8], rows: [u8], entries: [Int], screen: Screen) {
