@@ -26,6 +26,16 @@ test "each kind of damage is refused" {
   expect decode(each("P3 1 1 9 0 0 0 0", "P6 1 1 255\nabcd")) fails :extra_data
 }
 
+test "a binary picture's last samples aren't dropped as blanks or a comment" {
+  // The header has a blank too many, so each sample would be taken for the next channel.
+  red_and_gray: [u8; 6] = [0xff, 0x00, 0x00, 0x20, 0x20, 0x20]
+  expect decode(concat(["P6\r\n2 1\r\n255\r\n", red_and_gray])) fails :extra_data
+
+  // The header has a row too few.
+  red_and_teal: [u8; 6] = [0xff, 0x00, 0x00, 0x23, 0x80, 0x80]
+  expect decode(concat(["P6\n1 1\n255\n", red_and_teal])) fails :extra_data
+}
+
 test "a picture reads back as it was written" (first: Color, rest: List<Color>) {
   row = [first] + rest
   image = Picture { width: row.size, height: 2, pixels: row + row.reversed() }
