@@ -42,6 +42,35 @@ test "a picture reads back as it was written" (first: Color, rest: List<Color>) 
   expect decode(encode(image)) == image
 }
 
+// Most of these could be mistaken for part of a header.
+table Sample  | byte: u8 {
+  line_feed   | '\n'
+  line_return | '\r'
+  space       | ' '
+  hash        | '#'
+  digit       | '7'
+  bright      | 0xff
+}
+
+type FewPixels = List<[Sample; 3]> where 1 <= it.size <= 3
+
+test "a binary picture is read as it was drawn, or refused if its file has a flaw" (
+  drawn: FewPixels,
+) {
+  pixels = drawn.map(pixel => rgb(pixel[0].byte, pixel[1].byte, pixel[2].byte))
+  samples = drawn.flat_map(pixel => pixel.map(sample => sample.byte))
+  height = each(1..=drawn.size)
+  gap = each("\n", "\r", " ", "\r\n", " \n", "\n\n\n", "#\r\n", "\n#\n", "\n# by Ann\n")
+  ending = each("", "\n", "\r\n", " ", "# end")
+
+  picture = decode(concat(["P6 1 {height} 255{gap}", samples, ending])) catch _ {
+    expect height != drawn.size or gap.size > 1 or ending != ""
+    return
+  }
+
+  expect picture == Picture { width: 1, height: pixels.size, pixels }
+}
+
 test "a changed or cut file is read or refused, without a panic" (position: u8, new_byte: u8?) {
   var bytes = copy each("P3 # a\n2 1\n255\n1 2 3 40 50 255\n", "P6 1 1 999\n\0a\0b\0c").bytes
   at = Int(position) % bytes.size
