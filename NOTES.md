@@ -30,7 +30,9 @@
 - A picture's size needn't be a multiple of the tile's. Tiles at the right and the bottom are cut
   short.
 - Samples are rounded to 8 bits as they're read, and a locked tile keeps those rounded colors.
-- A file with anything but blanks and comments after its last pixel is refused.
+- After its last pixel, a P3 file may only have blanks and comments. A P6 file may only have one line
+  end, and not even that if its pixels start with a byte that looks like a blank or a `#`, since
+  there's then no telling where they start. Any other file is refused.
 - The old converter counts exact colors. A tie for the palette goes to the lower RGB number, and a
   tie in a tile to the earlier entry.
 - The new palette may have colors that the original doesn't. It may have fewer entries than

@@ -33,6 +33,10 @@ fn Reader.skip_blanks_and_comments(edit self) {
   }
 }
 
+fn Reader.skip_line_end(edit self) {
+  @rest = @rest.strip_prefix("\r\n") else @rest.strip_prefix("\n") else @rest
+}
+
 // Returns none if the next word isn't a number.
 fn Reader.number(edit self) -> Int? {
   @skip_blanks_and_comments()
@@ -78,6 +82,7 @@ pub fn decode(bytes: [u8]) -> Picture {
   // Just one blank ends the header, since a binary sample may look like another.
   reader.skip_comment()
   _ = reader.byte()
+  samples = reader.rest
 
   // The list grows as pixels are read, so a header can't ask for more memory than its file fills.
   var pixels = List<Color>()
@@ -88,7 +93,13 @@ pub fn decode(bytes: [u8]) -> Picture {
     pixels.push(rgb(red, green, blue))
   }
 
-  reader.skip_blanks_and_comments()
+  match encoding {
+    :plain => reader.skip_blanks_and_comments()
+    // Binary samples can look like blanks or a comment, so only a line end may follow them. Even
+    // that could be the last sample, if the first might be more of the header, as after a CR LF.
+    :binary => if word_bytes.has(samples[0]) { reader.skip_line_end() }
+  }
+
   if not reader.rest.is_empty() { fail Damage.extra_data }
   Picture { width, height, pixels }
 }

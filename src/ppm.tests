@@ -10,6 +10,10 @@ test "a binary pixel may look like a blank or a comment" {
   expect decode("P6 1 1 255# by Ann\nabc\n") == row_of([0x616263])
 }
 
+test "a line end may follow a binary picture" {
+  expect decode(concat(["P6 1 1 255\na# ", each("\n", "\r\n")])) == row_of([0x612320])
+}
+
 test "samples are scaled to the nearest byte" {
   expect decode("P3 1 1 2 0 1 2") == row_of([0x0080ff])
   expect decode(concat(["P6 1 1 65535\n", [0xff, 0xff, 0x01, 0x00, 0x00, 0x80]]))
