@@ -1,4 +1,4 @@
-import ./legacy
+import ./legacy { Legacy }
 import ./picture { Picture }
 import ./samples { lock_at, sketch, sketch_job }
 
@@ -23,4 +23,12 @@ test "a spare entry takes a blend for a tile that has three colors" {
 test "a picture that already fits is unchanged" {
   job = sketch_job(each("k", "kwrgb kwgrb", "rprp prpr"), 5)
   expect improved(job) == job.picture
+}
+
+test "a picture that already fits doesn't have its palette weighed again for each entry" {
+  // Weighing a palette asks the C once for each entry, and so does measuring its colors. A round
+  // then measures each entry's average twice, and the average of each of the picture's five cells.
+  job = sketch_job("kkwwrrggbb", 5)
+  expect improved(job) == job.picture
+  expect Legacy.differences_from.calls.size <= 5 * 5
 }
