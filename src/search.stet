@@ -126,6 +126,12 @@ fn Search.try_exchange(edit self, entry: Size, take newcomer: Frozen<Swatch>) {
   proved require is_open(@canvas.job, @best.pairing.palette, entry)
   claim if old @has_true_palette() and @canvas.is_true(newcomer.value) { @has_true_palette() }
 
+  // Trying every pair in every tile is slow, so it's only done for a palette that would be a
+  // change.
+  claim before Pairing.new(_, palette) {
+    colors_of(palette) != colors_of(old @best.pairing.palette)
+  }
+
   pairing = Pairing(@canvas, exchanged(@best.pairing.palette, entry, newcomer))
   trial = Draft(@canvas, pairing, @goal)
   score = trial.score(@canvas, @goal)
