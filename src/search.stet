@@ -132,6 +132,7 @@ fn Search.try_exchange(edit self, entry: Size, take newcomer: Frozen<Swatch>) {
     colors_of(palette) != colors_of(old @best.pairing.palette)
   }
 
+  if @best.pairing.palette.get(entry)?.color == newcomer.color { return }
   pairing = Pairing(@canvas, exchanged(@best.pairing.palette, entry, newcomer))
   trial = Draft(@canvas, pairing, @goal)
   score = trial.score(@canvas, @goal)
