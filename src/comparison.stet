@@ -32,6 +32,9 @@ pub fn Comparison.new(take job: Job, edge_weight: EdgeWeight) -> Comparison uses
   // The picture to beat is the old converter's own, for this job.
   claim legacy.convert(job) returned result.baseline.screen
 
+  // The new picture is the search's own, for the edge weight that was given.
+  claim search.improve(job, result.baseline, edge_weight) returned result.improved.screen
+
   // If the old converter left the picture as it was, so does the search.
   claim if has_measured_truly() and result.baseline.screen.is_exactly(job.picture) {
     result.improved.screen.is_exactly(job.picture)

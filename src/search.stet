@@ -37,6 +37,8 @@ pub fn improve(job: Job, baseline: Conversion, edge_weight: EdgeWeight) -> Scree
     result.total_error(job.picture) <= baseline.screen.total_error(job.picture)
   }
 
+  claim before Search.new(_, _, goal) { goal.edge_weight == edge_weight }
+
   canvas = Canvas(job)
   goal = Goal { edge_weight, ceiling: baseline.total_error() }
 
