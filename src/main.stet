@@ -56,6 +56,17 @@ fn save(outputs: [Output], folder: Path, original: Path) {
     }
   }
 
+  // The folder's other files are left alone.
+  claim before io.remove(path, _) {
+    any output in outputs { path == place_of(output, folder) }
+  }
+
+  // **Rule 5.** All of an earlier run's files are gone before any is saved. So if this run is cut
+  // short, its grids aren't left beside that one's error maps.
+  claim before io.save(_, _, _) {
+    every output in outputs { io.remove(place_of(output, folder)) returned _ }
+  }
+
   io.make_folders(folder)
 
   // Two runs take turns, so that the folder doesn't end up with some files from each.
@@ -66,7 +77,6 @@ fn save(outputs: [Output], folder: Path, original: Path) {
     }
   }
 
-  // If this run is cut short, its grids mustn't be left beside an earlier run's error maps.
   for output in outputs { io.remove(place_of(output, folder)) }
   for output in outputs { io.save(place_of(output, folder), output.contents) }
 }
@@ -94,9 +104,15 @@ fn run(options: Options) {
       }
   }
 
+  // The totals are only printed once the files that they describe are saved, and a run that
+  // succeeds has done both.
   claim before Console.print(text) {
-    any report.outputs(comparison) returned _ { report.summary(comparison) returned text }
+    any report.outputs(comparison) returned outputs {
+      save(outputs) returned _ and report.summary(comparison) returned text
+    }
   }
+
+  claim if succeeds { Console.print called }
 
   picture = ppm.decode(io.read(options.picture.path()))
   job = Job(picture, options.tile, options.colors, options.locks)
