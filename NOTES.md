@@ -14,6 +14,20 @@
 - **Do tile edges count toward "total error"?** Here they don't. The total is the sum, over the
   pixels, of the C module's difference between the original and what's shown. Edges only steer the
   search.
+- **Should a lock be refused if rounding changes its colors?** Here it isn't. In a 16-bit picture,
+  a locked tile with the reds 1000, 1050 and 1100 comes back as the one color 040000, with an error
+  of 0. Refusing it would be truer to "exact colors", but the artist would have to export 8 bits.
+- **May the new picture have more visible edges than the old?** Here it may, since edges are only a
+  penalty. On a smooth gradient, the old picture is nearly flat, and the new one has a fiftieth of
+  its error but over 20 times its edges. Rarely, it's worse even with error and edges weighed
+  together. A ceiling on edges, like the one on error, would stop that, at the cost of more error.
+- **How near to the best must the palette be?** The search only tries averages, which serves dim and
+  pale pictures less well. For the grays 26, 1, 16, 16 and 2, with three colors, 1x1 tiles and
+  `--edges 0`, it keeps both 1 and 2, for an error of 603 where 9 is possible. Also trying each
+  entry's worst pixel cut a dimmed harbor's error by a fifth, but added up to 2% on other pictures.
+- **Does the display have large palettes or tiny tiles?** SPEC.md says that the palette is small, so
+  the search keeps every pair for every tile. No size is refused, and 256 colors with 1x1 tiles
+  would need about 100 GB at 320×200. If such sizes matter, the search needs another design.
 
 ## Rules that must always hold
 1. No tile shows more than two colors.

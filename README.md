@@ -39,11 +39,13 @@ original's. "Tile edges" adds up, for each two pixels that touch across a tile's
 more they differ than they did in the original.
 
 It exits with 1 for a damaged picture or a lock that the display can't keep, and with 2 for a wrong
-option or a file that can't be read or written.
+option or a file that can't be read or written. If the files were saved but the totals couldn't be
+printed, it exits with 101, or with 141 for a closed pipe.
 
 With the defaults, 320×200 pixels take about a second, and 1920×1080 about 90 seconds and 750 MB.
-Large palettes and tiny tiles are slow: at 320×200, 64 colors take 25 seconds, and 256 take minutes
-and over a gigabyte.
+Large palettes and tiny tiles are slow, and need 50 to 100 bytes for each pair of colors in each tile.
+At 320×200, 64 colors take 20 seconds, 1x1 tiles take a minute and 800 MB, and 256 colors take over
+six minutes and 1.7 GB.
 
 ## What's proved
 The proofs start from the picture and the options once they've been read, and end at the bytes that
@@ -56,11 +58,14 @@ Whatever the C does:
 - Each preview shows the same colors as its grid. Each printed total error is the sum of its error
   grid, and each heat map is black just where that grid has 0.
 - The old picture is the C's own answer for the picture, the limits and exactly the locked colors.
+- The new picture is the search's own answer, and the search is given the weight from `--edges`.
 - The search keeps the palette within `--colors`, and never exchanges a locked color.
 - Locks are refused just when one is outside the picture, a locked tile has more than two colors, or
   the locked tiles have more colors than the palette holds. Then nothing is written.
 - What's saved is the eight files of one comparison, made from the picture and the options that were
-  given. No file is removed or replaced unless it was first found not to be the original.
+  given. A run only succeeds, or prints its totals, once all eight are saved.
+- Only those eight names are removed, and all of them are before any is saved. No file is removed or
+  replaced unless it was first found not to be the original.
 
 A proof can't read C. So the rest suppose that the C's differences follow the formula above, which is
 only tested:

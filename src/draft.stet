@@ -5,7 +5,8 @@ import ./legacy { Difference, Legacy }
 import ./pairing { Choice, Pairing, colors_of, drawn_tile_error, is_accurate, is_drawn, is_true }
 import ./screen { Screen, tile_errors_add_up }
 
-// How much the edges count beside the error, in percent. The bound keeps scores within an Int.
+// How much the edges count beside the error, in percent. The bound keeps scores within an Int, for
+// pictures of up to 700 million pixels.
 pub type EdgeWeight = Int where 0 <= it <= 10_000, "must be from 0 to 10000"
 
 // The search lowers the score, and never lets the error rise above the ceiling.
