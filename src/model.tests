@@ -104,3 +104,9 @@ pub fn edges(job: Job, shown: [Color]) -> Int {
 
   sum
 }
+
+// Returns what each level of a channel shows.
+pub fn levels(depth: Int) -> List<Int> {
+  top = 2.pow(depth) - 1
+  List.filled_by(top + 1, level => (F64(level) * 255.0 / F64(top)).round().to_int_clamped(0, 255))
+}

@@ -1,0 +1,61 @@
+// The colors of a display that has a few bits for each channel.
+import ./picture { Color, channels, rgb }
+
+// How many bits a channel has.
+pub type Depth = Int where 1 <= it <= 8
+
+pub data Bits { red: Depth, green: Depth, blue: Depth }
+
+pub Bits is Shown {
+  fn text(self) -> Text { "{@red},{@green},{@blue}" }
+}
+
+pub Bits is FromText {
+  misfit = "must be the bits for red, green and blue, each from 1 to 8, such as 3,3,2"
+
+  fn read(text: Str) -> Bits? {
+    [red, green, blue] = text.split(',').list() else return none
+    Bits { red: try parse_depth(red), green: try parse_depth(green), blue: try parse_depth(blue) }
+  }
+}
+
+fn parse_depth(text: Str) -> Depth? { Depth.of(try text.parse_digits(10)) }
+
+fn level_count(depth: Depth) -> Int { 1 << depth }
+
+// Returns what a level shows, from 0 to 255.
+fn brightness(depth: Depth, level: Int) -> u8 {
+  top = level_count(depth) - 1
+  u8((level * 255 + top / 2) / top)
+}
+
+// A tie goes to the lower level. Rounding `value * top / 255` wouldn't do, since what a level shows
+// has been rounded too: with three bits, 164 is as near to 146 as to 182.
+fn nearest_level(depth: Depth, value: u8) -> Int {
+  top = level_count(depth) - 1
+  below = Int(value) * top / 255
+  if below == top { return top }
+  under = Int(value) - brightness(depth, below)
+  over = Int(brightness(depth, below + 1)) - value
+  if over < under { below + 1 } else { below }
+}
+
+// Returns the nearest levels of red, green and blue.
+fn Bits.levels_near(self, color: Color) -> [Int; 3] {
+  [red, green, blue] = channels(color)
+  [nearest_level(@red, red), nearest_level(@green, green), nearest_level(@blue, blue)]
+}
+
+fn Bits.color_at(self, levels: [Int; 3]) -> Color {
+  rgb(brightness(@red, levels[0]), brightness(@green, levels[1]), brightness(@blue, levels[2]))
+}
+
+// The measure adds up a term for each channel, so each can be rounded by itself.
+pub fn Bits.nearest(self, color: Color) -> Color { @color_at(@levels_near(color)) }
+
+// Packs the color's levels, with red highest. Returns none if the display can't make it.
+pub fn Bits.code_of(self, color: Color) -> Int? {
+  if @nearest(color) != color { return none }
+  [red, green, blue] = @levels_near(color)
+  (red * level_count(@green) + green) * level_count(@blue) + blue
+}
