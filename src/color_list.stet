@@ -1,0 +1,39 @@
+// Reads the file that lists a display's colors.
+import ./picture { Color }
+
+const max_words = 256
+
+// The colors in the file's order, with any repeats, since a color's place is its code.
+pub type ColorList = List<Color> where 1 <= it.size <= max_words
+
+pub type BadList = bad_word(word: Text, line: Int) | bad_count(words: Int)
+
+pub BadList is Shown {
+  fn text(self) -> LogLine {
+    match self {
+      :bad_word(word, line) => "line {line}: {word} isn't a color of six hex digits"
+      :bad_count(words) => "it has {words} colors, and needs from 1 to {max_words}"
+    }
+  }
+}
+
+const blanks = ascii_set(" \t")
+
+pub fn decode(bytes: [u8]) -> ColorList {
+  var colors = List<Color>()
+  for index, line in bytes.lines() {
+    (words, _comment) = line.cut(';')
+    for word in words.split_where(byte => blanks.has(byte)) {
+      if word.is_empty() { continue }
+      colors.push(parse_color(word) else fail BadList.bad_word(word.utf8_lossy(), index + 1))
+    }
+  }
+
+  count = colors.size
+  ColorList.of(colors) else fail BadList.bad_count(count)
+}
+
+fn parse_color(word: [u8]) -> Color? {
+  if word.size != 6 { return none }
+  Color.of(try word.parse_digits(16))
+}

@@ -1,0 +1,29 @@
+test "words are parted by blanks and line ends, and may repeat" {
+  expect decode("; the gray board\r\n000000 646464\r\n000000 ; black again\r\n323232\tFFffFF")
+    == [0x000000, 0x646464, 0x000000, 0x323232, 0xffffff]
+  expect decode("\n \t123abc  \n\n") == [0x123abc]
+}
+
+test "a comment may touch a word, and hold any bytes" {
+  expect decode(concat(["000001;000002 ; ", [0xff, 0], "\n000003;"])) == [1, 3]
+}
+
+test "a bad word is named with its line" {
+  word = each("12345g", "12345", "1234567", "#12345", "0x1234", "+12345", "12_345", "000000,ffffff")
+  expect decode("; first\r\n\n000000 {word} nor this\n") fails :bad_word(word, 3)
+}
+
+test "a CR by itself doesn't end a line" {
+  expect decode("000000\rffffff\n") fails :bad_word("000000\rffffff", 1)
+}
+
+test "a list has from 1 to 256 words, counting repeats" {
+  expect decode(each("", " \r\n", "; 000000\n")) fails :bad_count(0)
+  expect decode("00000a ".repeat(256)).size == 256
+  expect decode("00000a ".repeat(257)) fails :bad_count(257)
+}
+
+test "a list reads back as it was written" (colors: ColorList) {
+  gap = each(" ", "\t", "\n", "\r\n", ";\n")
+  expect decode(colors.map(color => Int(color).hex(6)).join(gap)) == colors
+}
