@@ -1,4 +1,5 @@
 // Slow, plain versions of the rules, for the tests. They share no code with the program.
+import ./gamut { Gamut }
 import ./job { Job, Lock }
 import ./picture { Color }
 
@@ -109,4 +110,47 @@ pub fn edges(job: Job, shown: [Color]) -> Int {
 pub fn levels(depth: Int) -> List<Int> {
   top = 2.pow(depth) - 1
   List.filled_by(top + 1, level => (F64(level) * 255.0 / F64(top)).round().to_int_clamped(0, 255))
+}
+
+// Returns the color that the display shows for a code, if it's one of its codes.
+pub fn loaded(gamut: Gamut, code: Int) -> Color? {
+  match gamut {
+    :unlimited => Color.of(code)
+    :listed(colors) => try colors.get(code)
+    :bits(bits) => {
+      red = try levels(bits.red).get(code / 2.pow(bits.green + bits.blue))
+      green = levels(bits.green)[code / 2.pow(bits.blue) % 2.pow(bits.green)]
+      blue = levels(bits.blue)[code % 2.pow(bits.blue)]
+      Color.of(red * 65536 + green * 256 + blue)
+    }
+  }
+}
+
+// Returns the color for each code in turn.
+pub fn makeable(gamut: Gamut) -> List<Color> {
+  var colors = List<Color>()
+  while loaded(gamut, colors.size) is some(color) { colors.push(color) }
+  colors
+}
+
+// Bits can make millions of colors, so of those it only tries each channel's two nearest levels.
+pub fn nearest_makeable(gamut: Gamut, color: Color) -> Color {
+  var options = List<Color>()
+  match gamut {
+    :unlimited => options.push(color)
+    :listed(colors) => options.extend(colors)
+    :bits(bits) => for red in two_nearest(bits.red, Int(color) / 65536) {
+      for green in two_nearest(bits.green, Int(color) / 256 % 256) {
+        for blue in two_nearest(bits.blue, Int(color) % 256) {
+          options.push(u32(red * 65536 + green * 256 + blue))
+        }
+      }
+    }
+  }
+
+  nearest(color, options.sorted())
+}
+
+fn two_nearest(depth: Int, value: Int) -> List<Int> {
+  copy levels(depth).sorted_by(level => (level - value).abs())[..2]
 }

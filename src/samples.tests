@@ -1,5 +1,7 @@
 // Small pictures and jobs for the tests.
 import random
+import ./bits { Bits }
+import ./gamut { Gamut }
 import ./job { Job, Lock, PaletteSize, Span }
 import ./model
 import ./picture { Color, Picture }
@@ -44,6 +46,22 @@ pub fn Shades.fit(self, color: Color) -> Color { (color & @varying) | @fixed }
 type Side = Int where 1 <= it <= 9
 type Few = Int where 1 <= it <= 4
 type Entries = Int where 2 <= it <= 20
+
+type ListSize = Int where 1 <= it <= 24
+
+// What a generated test draws to get a display that can't make every color.
+pub type Board = with_bits(Bits) | with_list(seed: u32, size: ListSize)
+
+// A list is drawn from the job's own range of colors, so it often has repeats and ties.
+pub fn Board.gamut(self, shades: Shades) -> Gamut {
+  match self {
+    :with_bits(bits) => :bits(bits)
+    :with_list(seed, size) => {
+      var rng = random.new(seed)
+      :listed(List.filled_by(size, _ => shades.fit(u32(rng.below(0x1000000)))))
+    }
+  }
+}
 
 // What a generated test draws to get a job.
 pub data Recipe {

@@ -1,0 +1,46 @@
+// Which colors the display can make, and the code that loads each one.
+import ./bits { Bits }
+import ./color_list { ColorList }
+import ./legacy { Legacy }
+import ./picture { Color }
+
+pub type Gamut =
+  | unlimited  // any 24-bit color
+  | bits(Bits)
+  | listed(ColorList)
+
+// Returns the number to load for a color, or none if the display can't make it.
+pub fn Gamut.code_of(self, color: Color) -> Int? {
+  match self {
+    :unlimited => Int(color)
+    :bits(bits) => bits.code_of(color)
+    :listed(listed) => listed.find(color)
+  }
+}
+
+pub fn Gamut.can_make(self, color: Color) -> Bool { @code_of(color) is not none }
+
+// Returns each color's nearest makeable one. A tie goes to the lower RGB number.
+pub fn Gamut.nearest(self, colors: [Color]) -> List<Color> {
+  match self {
+    :unlimited => copy colors
+    :bits(bits) => colors.map(color => bits.nearest(color))
+    :listed(listed) => nearest_listed(listed, colors)
+  }
+}
+
+// This asks the C once for each listed color, and not once for each of a picture's pixels.
+fn nearest_listed(listed: ColorList, colors: [Color]) -> List<Color> {
+  var nearest = List<Color>.filled(colors.size, listed[0])
+  var least = Legacy.differences_from(listed[0], colors)
+  for rival in listed[1..] {
+    for at, found in Legacy.differences_from(rival, colors) {
+      if found < least[at] or (found == least[at] and rival < nearest[at]) {
+        nearest[at] = rival
+        least[at] = found
+      }
+    }
+  }
+
+  nearest
+}
