@@ -1,4 +1,5 @@
 // What both converters are asked to do: a picture, the display's limits and the artist's locks.
+import ./gamut { Gamut }
 import ./picture { Color, Picture }
 import ./tiling { TileSize, Tiling }
 
@@ -38,6 +39,7 @@ pub Lock is FromText {
 // Why the display can't keep a set of locks.
 pub type BadLock =
   | outside(columns: Int, rows: Int)  // These are how many the picture has.
+  | unmakeable(column: Int, row: Int, color: Color, nearest: Color)
   | crowded_tile(column: Int, row: Int, colors: Int)
   | crowded_palette(colors: Int)
 
@@ -46,6 +48,10 @@ pub BadLock is Shown {
     match self {
       :outside(columns, rows) =>
         "a lock is outside the picture, whose last tile is {columns - 1},{rows - 1}"
+      :unmakeable(column, row, color, nearest) => {
+        (wanted, offered) = (Int(color).hex(6), Int(nearest).hex(6))
+        "tile {column},{row} can't be locked: {wanted} isn't makeable, and its nearest is {offered}"
+      }
       :crowded_tile(column, row, colors) =>
         "tile {column},{row} can't be locked: it has {colors} colors, and the display allows 2"
       :crowded_palette(colors) =>
@@ -58,6 +64,7 @@ pub type Job {
   pub readonly picture: Picture,
   pub readonly tiling: Tiling,
   pub readonly palette_size: PaletteSize,
+  pub readonly gamut: Gamut,
   pub readonly locks: List<Lock>,
   pub readonly locked_colors: List<Color>,
 }
@@ -115,6 +122,7 @@ pub fn Job.new(
   tile: TileSize,
   palette_size: PaletteSize,
   take locks: List<Lock>,
+  take gamut: Gamut = :unlimited,
 ) -> Job {
   claim if succeeds { result.picture == old picture and result.locks == old locks }
   claim if succeeds {
@@ -162,6 +170,12 @@ pub fn Job.new(
     if not is_covered(column, row, locks) { continue }
     colors = Set.of(positions.map(position => picture.pixels[position]))
     prove every color in colors { colors_in(picture, tiling, number).has(color) }
+    for color in colors {
+      if not gamut.can_make(color) {
+        fail BadLock.unmakeable(column, row, color, gamut.nearest([color])[0])
+      }
+    }
+
     prove if colors.size > 2 { has_three(colors_in(picture, tiling, number)) } by {
       spec keys = colors.keys()
       three_are_found(colors_in(picture, tiling, number), keys[0], keys[1], keys[2])
@@ -172,7 +186,7 @@ pub fn Job.new(
   }
 
   if locked_colors.size > palette_size { fail BadLock.crowded_palette(locked_colors.size) }
-  Job { picture, tiling, palette_size, locks, locked_colors: locked_colors.keys() }
+  Job { picture, tiling, palette_size, gamut, locks, locked_colors: locked_colors.keys() }
 }
 
 fn is_covered(column: Int, row: Int, locks: [Lock]) -> Bool {

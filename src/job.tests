@@ -1,6 +1,6 @@
 import random
 import ./model
-import ./samples { Recipe, ink, lock_at, random_lock, sketch_job }
+import ./samples { Board, Recipe, ink, lock_at, random_lock, sketch_job }
 
 test "each color of the locked tiles is listed once" {
   job = sketch_job("kwrgwb kwbgww", 3, [lock_at(0, 0), lock_at(2, 0), lock_at(0, 0)])
@@ -20,9 +20,26 @@ test "a lock that the display can't keep is refused" {
   expect sketch_job("kwrk", 2, [lock_at(0, 0), lock_at(1, 0)]) fails :crowded_palette(3)
 }
 
-test "locks are refused just when the display can't keep them" (recipe: Recipe, seed: u32) {
+test "a locked color has to be makeable, and other colors don't" {
+  gamut = Gamut.listed("krw".bytes.map(ink))
+  expect sketch_job("kpkr kpkr", 2, [lock_at(1, 0)], gamut).locked_colors == "kr".bytes.map(ink)
+  expect sketch_job("kk kk kp", 2, [lock_at(0, 1)], gamut) fails :unmakeable(
+    0,
+    1,
+    0xff2020,
+    0xff0000,
+  )
+  expect sketch_job("kr wp", 4, [lock_at(0, 0)], gamut) fails :unmakeable(0, 0, 0xff2020, 0xff0000)
+}
+
+test "locks are refused just when the display can't keep them" (
+  recipe: Recipe,
+  board: Board,
+  seed: u32,
+) {
   // These locks weren't planned for the picture, and may reach one tile past its edges.
-  planned = each(recipe.job(), recipe.fitting_job())
+  planned = each(recipe.job(), recipe.fitting_job(), recipe.job(board), recipe.fitting_job(board))
+  gamut = planned.gamut
   (columns, rows) = (planned.tiling.columns(), planned.tiling.rows())
   var rng = random.new(seed)
   locks = List.filled_by(1 + rng.below(2), _ => random_lock(edit rng, columns + 1, rows + 1))
@@ -32,9 +49,13 @@ test "locks are refused just when the display can't keep them" (recipe: Recipe, 
   covered = model.locked_tiles(locks)
   locked = tiles.filter_map((tile, colors) => if covered.has(tile) { some(colors) } else { none })
   colors = Set.of(locked.flat_map(tile => tile))
-  job = Job(planned.picture, planned.tiling.tile, palette_size, locks) catch reason {
+  job = Job(planned.picture, planned.tiling.tile, palette_size, locks, gamut) catch reason {
     match reason {
       :outside(_, _) => expect locked.size < covered.size
+      :unmakeable(column, row, color, nearest) => {
+        expect covered.has((column, row)) and tiles[(column, row)].has(color)
+        expect nearest != color and nearest == model.nearest_makeable(gamut, color)
+      }
       :crowded_tile(column, row, count) => {
         expect covered.has((column, row)) and count > 2
         expect Set.of(tiles[(column, row)]).size == count
@@ -47,6 +68,7 @@ test "locks are refused just when the display can't keep them" (recipe: Recipe, 
 
   expect locked.size == covered.size and locked.all(tile => Set.of(tile).size <= 2)
   expect job.locked_colors == colors.keys() and colors.size <= palette_size
+  expect colors.all(color => model.nearest_makeable(gamut, color) == color)
 }
 
 test "a lock is read as a column and a row, or ranges of them" {

@@ -1,4 +1,5 @@
 // The club's old C module, in legacy/. legacy.c is the glue.
+import ./gamut { Gamut }
 import ./job { Job }
 import ./picture { Color }
 import ./screen { Screen }
@@ -59,11 +60,15 @@ pub spec fn has_measured_truly() -> Bool {
     }
 }
 
-// Returns the old converter's picture.
+// Returns the old converter's picture. The C knows nothing of what the display can make, so it's
+// given each pixel's nearest.
 pub fn convert(job: Job) -> Screen {
-  claim Legacy.convert(
-    job.tiling, job.picture.pixels, job.palette_size, job.locked_colors,
-  ) returned result
+  claim any Gamut.nearest(gamut, colors) returned pixels {
+    gamut == job.gamut
+      and colors == job.picture.pixels
+      and Legacy.convert(job.tiling, pixels, job.palette_size, job.locked_colors) returned result
+  }
 
-  Legacy.convert(job.tiling, job.picture.pixels, job.palette_size, job.locked_colors)
+  pixels = job.gamut.nearest(job.picture.pixels)
+  Legacy.convert(job.tiling, pixels, job.palette_size, job.locked_colors)
 }

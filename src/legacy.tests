@@ -1,6 +1,7 @@
 // These tests call the real C code.
 import ./model
-import ./samples { Recipe, ink, lock_at, sketch, sketch_job }
+import ./picture { Picture }
+import ./samples { Board, Recipe, ink, lock_at, sketch, sketch_job }
 
 test "the measure weighs the squares of red, green and blue by 2, 4 and 3" {
   expect Legacy.differences_from(0x101010, [0x1a1010, 0x100610, 0x10101a]) == [200, 400, 300]
@@ -64,4 +65,14 @@ test "the old converter matches the model" (recipe: Recipe) {
   for tile, colors in model.tiles(job, job.picture.pixels) {
     expect shown.get(tile) == model.old_tile(colors, screen.palette)
   }
+}
+
+test "on a limited display, it converts each pixel's nearest as it would any picture" (
+  recipe: Recipe,
+  board: Board,
+) {
+  job = recipe.job(board)
+  pixels = job.picture.pixels.map(color => model.nearest_makeable(job.gamut, color))
+  rounded = Job(Picture { ..job.picture, pixels }, job.tiling.tile, job.palette_size, job.locks)
+  expect convert(job) == convert(rounded) and convert(job).obeys(job)
 }

@@ -28,8 +28,13 @@ pub fn lock_at(column: Size, row: Size) -> Lock {
 }
 
 // The tiles are 2 by 2.
-pub fn sketch_job(letters: Str, palette_size: PaletteSize, locks: [Lock] = []) -> Job {
-  Job(sketch(letters), TileSize { width: 2, height: 2 }, palette_size, locks)
+pub fn sketch_job(
+  letters: Str,
+  palette_size: PaletteSize,
+  locks: [Lock] = [],
+  gamut: Gamut = :unlimited,
+) -> Job {
+  Job(sketch(letters), TileSize { width: 2, height: 2 }, palette_size, locks, gamut)
 }
 
 // Where a job's colors are drawn from. The narrow ranges make near colors and ties common.
@@ -85,12 +90,15 @@ pub fn random_lock(edit rng: random.Rng, columns: Int, rows: Int) -> Lock {
 }
 
 // Scatters colors, often more than the palette holds, and locks some rectangles, which may overlap.
-pub fn Recipe.job(self) -> Job { @paint(fits_everywhere: false) }
+pub fn Recipe.job(self, board: Board? = none) -> Job { @paint(board, fits_everywhere: false) }
 
 // The same, but the display can already show the picture.
-pub fn Recipe.fitting_job(self) -> Job { @paint(fits_everywhere: true) }
+pub fn Recipe.fitting_job(self, board: Board? = none) -> Job {
+  @paint(board, fits_everywhere: true)
+}
 
-fn Recipe.paint(self, fits_everywhere: Bool) -> Job {
+fn Recipe.paint(self, board: Board?, fits_everywhere: Bool) -> Job {
+  gamut = board?.gamut(@shades) else Gamut.unlimited
   var rng = random.new(@seed)
   ink_count = 1 + rng.below(2 * @palette_size + 8)
   inks = List.filled_by(ink_count, _ => @shades.fit(u32(rng.below(0x1000000))))
@@ -98,8 +106,8 @@ fn Recipe.paint(self, fits_everywhere: Bool) -> Job {
   rows = @height.ceil_div(@tile_height)
   locks = List.filled_by(rng.below(4), _ => random_lock(edit rng, columns, rows))
 
-  // A tile that has to fit takes two of the inks that the palette has room for.
-  permitted = inks.first_items(@palette_size)
+  // A tile that has to fit takes two of the inks that the palette has room for, made makeable.
+  permitted = inks.first_items(@palette_size).map(color => model.nearest_makeable(gamut, color))
   pairs = List.filled_by(columns * rows * 2, _ => permitted[rng.below(permitted.size)])
   pixels = List.filled_by(@width * @height, position => {
     column = position % @width / @tile_width
@@ -112,5 +120,5 @@ fn Recipe.paint(self, fits_everywhere: Bool) -> Job {
   })
 
   picture = Picture { width: @width, height: @height, pixels }
-  Job(picture, TileSize { width: @tile_width, height: @tile_height }, @palette_size, locks)
+  Job(picture, TileSize { width: @tile_width, height: @tile_height }, @palette_size, locks, gamut)
 }
