@@ -2,16 +2,26 @@ import sim
 import tasks
 import ./legacy { Legacy }
 import ./model
-import ./samples { Recipe, sketch_job }
+import ./samples { Board, Recipe, sketch_job }
 
-test "both pictures keep every rule" (recipe: Recipe, edge_weight: EdgeWeight) {
-  job = recipe.job()
+test "both pictures keep every rule" (recipe: Recipe, board: Board, edge_weight: EdgeWeight) {
+  job = each(recipe.job(), recipe.job(board))
   comparison = Comparison(job, edge_weight)
   originals = model.tiles(job, job.picture.pixels)
-  for conversion in [comparison.baseline, comparison.improved] {
+
+  // The old converter only sees each pixel's nearest makeable color.
+  rounded = job.picture.pixels.map(color => model.nearest_makeable(job.gamut, color))
+  given = [(comparison.baseline, model.tiles(job, rounded)), (comparison.improved, originals)]
+  for (conversion, seen) in given {
     shown = conversion.screen.picture().pixels
     expect conversion.screen.palette.size <= job.palette_size
     expect conversion.screen.palette.first_items(job.locked_colors.size) == job.locked_colors
+    for color in conversion.screen.palette {
+      expect model.nearest_makeable(job.gamut, color) == color
+      expect job.gamut is :unlimited
+        or conversion.screen.palette.count(other => other == color) == 1
+    }
+
     expect shown.all(color => conversion.screen.palette.has(color))
     expect conversion.total_error() == model.total_error(job, shown)
     expect conversion.added_edges == model.edges(job, shown)
@@ -19,7 +29,7 @@ test "both pictures keep every rule" (recipe: Recipe, edge_weight: EdgeWeight) {
     tiles = model.tiles(job, shown)
     expect tiles.all((_, colors) => Set.of(colors).size <= 2)
     for tile, colors in tiles {
-      for at, original in originals[tile] {
+      for at, original in seen[tile] {
         nearest = colors.map(color => model.difference(original, color)).min()
         expect model.difference(original, colors[at]) == nearest
       }
@@ -33,9 +43,10 @@ test "both pictures keep every rule" (recipe: Recipe, edge_weight: EdgeWeight) {
 
 test "a picture that the display can already show comes back unchanged" (
   recipe: Recipe,
+  board: Board,
   edge_weight: EdgeWeight,
 ) {
-  job = recipe.fitting_job()
+  job = each(recipe.fitting_job(), recipe.fitting_job(board))
   comparison = Comparison(job, edge_weight)
   expect comparison.baseline.screen.picture() == job.picture
   expect comparison.improved.screen.picture() == job.picture

@@ -20,6 +20,12 @@ pub fn Gamut.code_of(self, color: Color) -> Int? {
 
 pub fn Gamut.can_make(self, color: Color) -> Bool { @code_of(color) is not none }
 
+// Every entry is makeable, and on a limited display no color is listed twice.
+pub fn Gamut.allows(self, palette: [Color]) -> Bool {
+  self is :unlimited
+    or every entry, color in palette { @can_make(color) and not palette[..entry].has(color) }
+}
+
 // Returns each color's nearest makeable one. A tie goes to the lower RGB number.
 pub fn Gamut.nearest(self, colors: [Color]) -> List<Color> {
   match self {

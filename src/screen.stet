@@ -107,13 +107,17 @@ pub spec fn Screen.keeps_locks(self, job: Job) -> Bool {
   }
 }
 
-// Returns whether the screen has the job's shape, a palette that's small enough, and the original
-// color in every locked pixel.
+// Returns whether the screen has the job's shape, a palette that the display can hold, and the
+// original color in every locked pixel.
 pub fn Screen.obeys(self, job: Job) -> Bool {
   claim result
-    == (@tiling == job.tiling and @palette.size <= job.palette_size and @keeps_locks(job))
+    == (@tiling == job.tiling
+      and @palette.size <= job.palette_size
+      and job.gamut.allows(@palette)
+      and @keeps_locks(job))
 
   if @tiling != job.tiling or @palette.size > job.palette_size { return false }
+  if not job.gamut.allows(@palette) { return false }
   shown = @picture().pixels
   every position, original in job.picture.pixels {
     shown[position] == original or not job.is_locked(position)

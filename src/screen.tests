@@ -23,3 +23,9 @@ test "a changed locked pixel, a large palette or another shape breaks the job" {
   expect not flag().obeys(sketch_job("rwb wwr", 2))
   expect not flag().obeys(sketch_job("rw bw wr", 3))
 }
+
+test "on a limited display, so does an unmakeable or a repeated entry, even if no pixel shows it" {
+  job = sketch_job("rwb wwr", 4, gamut: :listed("rwbk".bytes.map(ink)))
+  expect Screen { ..flag(), palette: "rwbk".bytes.map(ink) }.obeys(job)
+  expect not Screen { ..flag(), palette: each("rwbg", "rwbw").bytes.map(ink) }.obeys(job)
+}

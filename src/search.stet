@@ -98,15 +98,17 @@ fn Search.new(take canvas: Canvas, take start: Pairing, goal: Goal) -> Search {
 
 fn Search.screen(self) -> Screen { @best.screen(@canvas) }
 
-// Tries each entry as the average of the pixels that show it. This is how the palette follows the
-// pairs that were chosen for their edges.
+// Tries each entry as the average of the pixels that show it, or the makeable color nearest to
+// that. This is how the palette follows the pairs that were chosen for their edges.
 fn Search.refine_entries(edit self, job: Job) {
   proved require job == @canvas.job
   claim if has_measured_truly() and old @has_true_palette() { @has_true_palette() }
 
-  for average in averages(job.picture.pixels, @screen().entries()) {
-    if is_open(job, @best.pairing.palette, average.group) {
-      @try_exchange(average.group, @canvas.swatch(average.color))
+  blends = averages(job.picture.pixels, @screen().entries())
+  for at, color in job.gamut.nearest(blends.map(average => average.color)) {
+    entry = blends[at].group
+    if is_open(job, @best.pairing.palette, entry) {
+      @try_exchange(job, entry, @canvas.swatch(color))
     }
   }
 }
@@ -117,15 +119,15 @@ fn Search.offer_colors(edit self, job: Job) {
   claim if has_measured_truly() and old @has_true_palette() { @has_true_palette() }
 
   blends = averages(job.picture.pixels, @screen().entries()).map(average => average.color)
-  for color in blends + cell_averages(job.picture) {
+  for color in job.gamut.nearest(blends + cell_averages(job.picture)) {
     newcomer = @canvas.swatch(color)
     exchange = best_exchange(job, @canvas, @best.pairing, newcomer.value) else continue
-    @try_exchange(exchange.entry, newcomer)
+    @try_exchange(job, exchange.entry, newcomer)
   }
 }
 
-fn Search.try_exchange(edit self, entry: Size, take newcomer: Frozen<Swatch>) {
-  proved require is_open(@canvas.job, @best.pairing.palette, entry)
+fn Search.try_exchange(edit self, job: Job, entry: Size, take newcomer: Frozen<Swatch>) {
+  proved require job == @canvas.job, is_open(job, @best.pairing.palette, entry)
   claim if old @has_true_palette() and @canvas.is_true(newcomer.value) { @has_true_palette() }
 
   // Trying every pair in every tile is slow, so it's only done for a palette that would be a
@@ -135,7 +137,9 @@ fn Search.try_exchange(edit self, entry: Size, take newcomer: Frozen<Swatch>) {
   }
 
   if @best.pairing.palette.get(entry)?.color == newcomer.color { return }
-  pairing = Pairing(@canvas, exchanged(@best.pairing.palette, entry, newcomer))
+  palette = exchanged(@best.pairing.palette, entry, newcomer)
+  if not job.gamut.allows(palette.map(swatch => swatch.color)) { return }
+  pairing = Pairing(@canvas, palette)
   trial = Draft(@canvas, pairing, @goal)
   score = trial.score(@canvas, @goal)
   if score < @score and trial.error() <= @goal.ceiling {

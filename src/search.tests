@@ -32,3 +32,8 @@ test "a picture that already fits doesn't have its palette weighed again for eac
   expect improved(job) == job.picture
   expect Legacy.differences_from.calls.size <= 5 * 5
 }
+
+test "a blend is rounded to a color that the display can make" {
+  job = sketch_job("rrppb rrppb", 2, gamut: :listed([0xff0000, 0xff2020, 0xff1212, 0x0000ff]))
+  expect improved(job).pixels[..5] == [0xff1212, 0xff1212, 0xff1212, 0xff1212, 0x0000ff]
+}
