@@ -59,3 +59,19 @@ pub fn Bits.code_of(self, color: Color) -> Int? {
   [red, green, blue] = @levels_near(color)
   (red * level_count(@green) + green) * level_count(@blue) + blue
 }
+
+pub fn Bits.color_count(self) -> Int {
+  level_count(@red) * level_count(@green) * level_count(@blue)
+}
+
+// Returns every color that the display can make.
+pub fn Bits.colors(self) -> List<Color> {
+  var colors = List<Color>()
+  for red in 0..level_count(@red) {
+    for green in 0..level_count(@green) {
+      for blue in 0..level_count(@blue) { colors.push(@color_at([red, green, blue])) }
+    }
+  }
+
+  colors
+}

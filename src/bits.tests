@@ -34,3 +34,8 @@ test "a code has red highest and blue lowest" {
   expect Bits { red: 8, green: 8, blue: 8 }.code_of(0x123456) == 0x123456
   expect three_three_two.code_of(0xffdbab) is none
 }
+
+test "the colors are listed in the order of their codes" {
+  bits = each(three_three_two, Bits { red: 1, green: 2, blue: 4 })
+  expect bits.colors() == model.makeable(:bits(bits)) and bits.colors().size == bits.color_count()
+}

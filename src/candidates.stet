@@ -1,9 +1,18 @@
 // The colors that the search offers to the palette. A photograph has too many to try them all.
+import ./job { Job }
 import ./picture { Color, Picture, channels, rgb }
+import ./screen { Screen }
+
+// Returns the colors for one round, given the best screen so far.
+pub fn offers(job: Job, screen: Screen) -> List<Color> {
+  if job.gamut.few_colors() is some(all) { return all }
+  blends = averages(job.picture.pixels, screen.entries()).map(average => average.color)
+  job.gamut.nearest(blends + cell_averages(job.picture))
+}
 
 // Cuts the cube of all colors into 8 by 8 by 8 cells, and returns the average of the pixels in
 // each. These let the palette jump to a part of the picture that it has neglected.
-pub fn cell_averages(original: Picture) -> List<Color> {
+fn cell_averages(original: Picture) -> List<Color> {
   cells = original.pixels.map(color => {
     [red, green, blue] = channels(color)
     Int(red) / 32 * 64 + Int(green) / 32 * 8 + Int(blue) / 32

@@ -26,6 +26,15 @@ pub fn Gamut.allows(self, palette: [Color]) -> Bool {
     or every entry, color in palette { @can_make(color) and not palette[..entry].has(color) }
 }
 
+// Returns all the makeable colors, if there are no more than 256.
+pub fn Gamut.few_colors(self) -> List<Color>? {
+  match self {
+    :unlimited => none
+    :bits(bits) => if bits.color_count() <= 256 { bits.colors() } else { none }
+    :listed(listed) => listed
+  }
+}
+
 // Returns each color's nearest makeable one. A tie goes to the lower RGB number.
 pub fn Gamut.nearest(self, colors: [Color]) -> List<Color> {
   match self {

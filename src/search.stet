@@ -2,7 +2,7 @@
 // every tile's pair again, and keeps the result if the error and the edges together are less.
 part proofs/search
 
-import ./candidates { averages, cell_averages }
+import ./candidates { averages, offers }
 import ./canvas { Canvas, Swatch }
 import ./conversion { Conversion }
 import ./draft { Draft, EdgeWeight, Goal }
@@ -13,8 +13,15 @@ import ./pairing { Pairing, best_is_unbeaten, colors_of, is_true }
 import ./picture { Color }
 import ./screen { Screen, only_an_exact_tile_has_no_error, tile_errors_add_up }
 
-// The search ends after a round that gains no more than one part in this many.
+// The search usually ends after a round that gains no more than one part in this many.
 const least_gain = 1000
+
+// If only the error counts and each round offers every makeable color, the search goes on until a
+// round gains nothing. Then no single addition or exchange can lower the error.
+fn is_last_round(job: Job, edge_weight: EdgeWeight, before: Int, after: Int) -> Bool {
+  is_exhaustive = edge_weight == 0 and job.gamut.few_colors() is not none
+  before - after <= if is_exhaustive { 0 } else { before / least_gain }
+}
 
 // The palette fits the display, and has each of an earlier one's locked colors at the same entry.
 pub spec fn keeps_limits(palette: [Color], earlier: [Color], job: Job) -> Bool {
@@ -58,7 +65,7 @@ pub fn improve(job: Job, baseline: Conversion, edge_weight: EdgeWeight) -> Scree
     before = search.score
     search.refine_entries(job)
     search.offer_colors(job)
-    if before - search.score <= before / least_gain { break }
+    if is_last_round(job, edge_weight, before, search.score) { break }
   }
 
   screen = search.screen()
@@ -118,8 +125,7 @@ fn Search.offer_colors(edit self, job: Job) {
   proved require job == @canvas.job
   claim if has_measured_truly() and old @has_true_palette() { @has_true_palette() }
 
-  blends = averages(job.picture.pixels, @screen().entries()).map(average => average.color)
-  for color in job.gamut.nearest(blends + cell_averages(job.picture)) {
+  for color in offers(job, @screen()) {
     newcomer = @canvas.swatch(color)
     exchange = best_exchange(job, @canvas, @best.pairing, newcomer.value) else continue
     @try_exchange(job, exchange.entry, newcomer)

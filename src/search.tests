@@ -1,6 +1,9 @@
+import ./bits { Bits }
 import ./legacy { Legacy }
+import ./model
 import ./picture { Picture }
-import ./samples { lock_at, sketch, sketch_job }
+import ./samples { Board, Recipe, lock_at, sketch, sketch_job }
+import ./tiling { TileSize }
 
 fn improved(job: Job) -> Picture {
   improve(job, Conversion.measure(job, legacy.convert(job)), 0).picture()
@@ -36,4 +39,42 @@ test "a picture that already fits doesn't have its palette weighed again for eac
 test "a blend is rounded to a color that the display can make" {
   job = sketch_job("rrppb rrppb", 2, gamut: :listed([0xff0000, 0xff2020, 0xff1212, 0x0000ff]))
   expect improved(job).pixels[..5] == [0xff1212, 0xff1212, 0xff1212, 0xff1212, 0x0000ff]
+}
+
+// Tries every addition and exchange in full.
+fn expect_no_better_neighbor(job: Job) {
+  screen = improve(job, Conversion.measure(job, legacy.convert(job)), 0)
+  palette = screen.palette
+  error = model.total_error(job, screen.picture().pixels)
+  expect error == model.least_error(job, palette)
+  for color in model.makeable(job.gamut) {
+    if palette.size < job.palette_size { expect model.least_error(job, palette + [color]) >= error }
+    for leaving in palette.filter(entry => not job.locked_colors.has(entry)) {
+      expect model.least_error(job, palette.filter(entry => entry != leaving) + [color]) >= error
+    }
+  }
+}
+
+test "with a list, no one change lowers the error" (recipe: Recipe, seed: u32) {
+  small = Recipe { ..recipe, palette_size: 2 + recipe.palette_size % 5 }
+  expect_no_better_neighbor(small.job(Board.with_list(seed, 12)))
+}
+
+test "with up to 256 colors from bits, no one change lowers the error" (recipe: Recipe) {
+  small = Recipe {
+    ..recipe,
+    height: min(recipe.height, 3),
+    palette_size: 2 + recipe.palette_size % 3,
+  }
+
+  bits = each(Bits { red: 1, green: 2, blue: 1 }, Bits { red: 3, green: 3, blue: 2 })
+  expect_no_better_neighbor(small.job(Board.with_bits(bits)))
+}
+
+test "it goes on however small the gains are" (blues: [u8; 12]) {
+  // No listed color is near white, so its error dwarfs all that the blues can gain.
+  listed: List<Color> = List.filled_by(32, blue => u32(blue))
+  pixels: List<Color> = blues.map(blue => u32(blue % 32)) + List<Color>.filled(12, 0xffffff)
+  picture = Picture { width: 12, height: 2, pixels }
+  expect_no_better_neighbor(Job(picture, TileSize { width: 3, height: 1 }, 4, [], :listed(listed)))
 }
