@@ -75,3 +75,17 @@ pub fn Bits.colors(self) -> List<Color> {
 
   colors
 }
+
+// Returns the colors that are one level up or down from a makeable one, in one channel.
+pub fn Bits.neighbors(self, color: Color) -> List<Color> {
+  var found = List<Color>()
+  for channel, depth in [@red, @green, @blue] {
+    for step in [-1, 1] {
+      var levels = @levels_near(color)
+      levels[channel] += step
+      if 0 <= levels[channel] < level_count(depth) { found.push(@color_at(levels)) }
+    }
+  }
+
+  found
+}

@@ -39,3 +39,7 @@ test "the colors are listed in the order of their codes" {
   bits = each(three_three_two, Bits { red: 1, green: 2, blue: 4 })
   expect bits.colors() == model.makeable(:bits(bits)) and bits.colors().size == bits.color_count()
 }
+
+test "a color's neighbors stop at the ends of each channel" {
+  expect three_three_two.neighbors(0x0049ff) == [0x2449ff, 0x0024ff, 0x006dff, 0x0049aa]
+}

@@ -7,7 +7,14 @@ import ./screen { Screen }
 pub fn offers(job: Job, screen: Screen) -> List<Color> {
   if job.gamut.few_colors() is some(all) { return all }
   blends = averages(job.picture.pixels, screen.entries()).map(average => average.color)
-  job.gamut.nearest(blends + cell_averages(job.picture))
+  var colors = job.gamut.nearest(blends + cell_averages(job.picture))
+
+  // An entry's average often rounds back to the entry, even when some tiles need the next level.
+  if job.gamut is :bits(bits) {
+    for color in screen.palette { colors.append(bits.neighbors(color)) }
+  }
+
+  colors
 }
 
 // Cuts the cube of all colors into 8 by 8 by 8 cells, and returns the average of the pixels in

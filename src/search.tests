@@ -1,4 +1,5 @@
 import ./bits { Bits }
+import ./gamut { Gamut }
 import ./legacy { Legacy }
 import ./model
 import ./picture { Picture }
@@ -77,4 +78,13 @@ test "it goes on however small the gains are" (blues: [u8; 12]) {
   pixels: List<Color> = blues.map(blue => u32(blue % 32)) + List<Color>.filled(12, 0xffffff)
   picture = Picture { width: 12, height: 2, pixels }
   expect_no_better_neighbor(Job(picture, TileSize { width: 3, height: 1 }, 4, [], :listed(listed)))
+}
+
+test "with many makeable colors, a spare entry takes one that's no pixel's nearest" {
+  // Pink's nearest is ff2222. So many other pixels are red or pink that no average rounds to a
+  // blend.
+  gamut = Gamut.bits(Bits { red: 4, green: 4, blue: 4 })
+  job = sketch_job("rprrrrpppp bbrrrrpppp", 4, gamut: gamut)
+  expect legacy.convert(job).palette == [0xff0000, 0xff2222, 0x0000ff]
+  expect improved(job).pixels[..3] == [0xff1111, 0xff1111, 0xff0000]
 }
