@@ -3,6 +3,7 @@
 part proofs/grid
 
 import codec
+import ./gamut { Gamut }
 import ./picture { Color, channels }
 import ./screen { Screen }
 import ./tiling { Tiling }
@@ -79,33 +80,51 @@ spec fn color_named(word: [u8]) -> Int? {
   Int(red) * 0x10000 + Int(green) * 0x100 + Int(blue)
 }
 
-// The color that the display finds for a pixel, by looking its number up in that list.
-pub spec fn color_in(text: [u8], x: Int, y: Int) -> Int? {
-  line = try text.parts('\n').get(y + 1)
+// The line is the word "codes", and then the code for each of the palette's entries, in order.
+spec fn has_codes(line: [u8], palette: [Color], gamut: Gamut) -> Bool {
+  listed = words(line)
+  listed.size == palette.size + 1 and listed[0] == "codes" and every entry, color in palette {
+    gamut.code_of(color) is some(code) and listed[entry + 1] == signed_decimal(code)
+  }
+}
+
+// How many lines come before the rows. Only a limited display's grid has a line of codes.
+spec fn header_size(gamut: Gamut) -> Int {
+  if gamut is :unlimited { 1 } else { 2 }
+}
+
+// The color that the display finds for a pixel, by looking its number up in the palette.
+pub spec fn color_in(text: [u8], gamut: Gamut, x: Int, y: Int) -> Int? {
+  line = try text.parts('\n').get(y + header_size(gamut))
   entry = try parsed_int(try words(line).get(x))
   try palette_in(text).get(entry)
 }
 
-// The text has the screen's palette, and a line for each row that gives each pixel its color.
-pub spec fn shows(text: [u8], screen: Screen) -> Bool {
+// The text has the screen's palette, any codes, and a line for each row that gives each pixel its
+// color.
+pub spec fn shows(text: [u8], screen: Screen, gamut: Gamut) -> Bool {
   tiling = screen.tiling
+  lines = text.parts('\n')
   palette_in(text) == screen.palette.map(color => some(Int(color)))
-    and has_shape(text.parts('\n')[1..], tiling)
+    and lines.size > header_size(gamut)
+    and (gamut is :unlimited or has_codes(lines[1], screen.palette, gamut))
+    and has_shape(lines[header_size(gamut)..], tiling)
     and every y in 0..tiling.height {
       every x in 0..tiling.width {
-        color_in(text, x, y) == Int(screen.color_at(y * tiling.width + x))
+        color_in(text, gamut, x, y) == Int(screen.color_at(y * tiling.width + x))
       }
     }
 }
 
 // The palette is in the same file as its grid, so that the two can't be mismatched.
-pub fn of_screen(screen: Screen) -> Text {
-  claim shows(result, screen)
+pub fn of_screen(screen: Screen, gamut: Gamut) -> Text {
+  claim shows(result, screen, gamut)
 
-  header = palette_line(screen.palette)
+  var header = palette_line(screen.palette)
+  if gamut is not :unlimited { header.add("\n{codes_line(screen.palette, gamut)}") }
   entries = screen.entries()
   rows = of_numbers(entries, screen.tiling)
-  proof header_and_rows_show(header, rows, entries, screen)
+  proof header_and_rows_show(header, rows, entries, screen, gamut)
   "{header}\n{rows}"
 }
 
@@ -115,6 +134,13 @@ fn palette_line(palette: [Color]) -> Text {
   names = palette.map(color => name_of(color))
   proof names_make_a_palette(names, palette)
   "palette {names.join(" ")}"
+}
+
+fn codes_line(palette: [Color], gamut: Gamut) -> Text {
+  claim has_codes(result, palette, gamut) and not result.bytes.has('\n')
+
+  codes = palette.map(color => gamut.code_of(color) else panic("an entry isn't makeable"))
+  "codes {row(codes, digits: 1)}"
 }
 
 fn name_of(color: Color) -> Text {
@@ -128,12 +154,13 @@ fn name_of(color: Color) -> Text {
 pub proof fn text_has_two_colors_per_tile(
   text: [u8],
   screen: Screen,
+  gamut: Gamut,
   xs: [Size; 3],
   ys: [Size; 3],
 ) {
   spec tiling = screen.tiling
 
-  require shows(text, screen)
+  require shows(text, screen, gamut)
   require every x in xs {
     x < tiling.width and x / tiling.tile.width == xs[0] / tiling.tile.width
   }
@@ -142,9 +169,9 @@ pub proof fn text_has_two_colors_per_tile(
     y < tiling.height and y / tiling.tile.height == ys[0] / tiling.tile.height
   }
 
-  spec a = color_in(text, xs[0], ys[0])
-  spec b = color_in(text, xs[1], ys[1])
-  spec c = color_in(text, xs[2], ys[2])
+  spec a = color_in(text, gamut, xs[0], ys[0])
+  spec b = color_in(text, gamut, xs[1], ys[1])
+  spec c = color_in(text, gamut, xs[2], ys[2])
   claim a == b or a == c or b == c
   claim a is not none and palette_in(text).has(a)
 }

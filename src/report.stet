@@ -1,6 +1,7 @@
 // What the command writes and prints.
 import ./comparison { Comparison }
 import ./conversion { Conversion }
+import ./gamut { Gamut }
 import ./grid
 import ./legacy { Difference }
 import ./picture { Color, Picture, rgb }
@@ -30,7 +31,7 @@ fn summary_line(label: Str, conversion: Conversion) -> Text {
 
 // **Rule 5.** The grid and the preview both show the conversion's screen. One map has its errors,
 // and the other is black just where there's none.
-spec fn describe(files: [Output], prefix: [u8], conversion: Conversion) -> Bool {
+spec fn describe(files: [Output], prefix: [u8], conversion: Conversion, gamut: Gamut) -> Bool {
   [text, preview, errors, map] = files else return false
   screen = conversion.screen
   (width, height) = (screen.tiling.width, screen.tiling.height)
@@ -38,7 +39,7 @@ spec fn describe(files: [Output], prefix: [u8], conversion: Conversion) -> Bool 
     and preview.name == prefix + ".ppm"
     and errors.name == prefix + "-errors.txt"
     and map.name == prefix + "-errors.ppm"
-    and grid.shows(text.contents, screen)
+    and grid.shows(text.contents, screen, gamut)
     and grid.has_numbers(errors.contents, conversion.errors.map(error => Int(error)), screen.tiling)
     and ppm.has_size(preview.contents, width, height)
     and ppm.has_size(map.contents, width, height)
@@ -50,19 +51,20 @@ spec fn describe(files: [Output], prefix: [u8], conversion: Conversion) -> Bool 
 
 pub fn outputs(comparison: Comparison) -> List<Output> {
   claim result.size == 8
-  claim describe(result[..4], "old", comparison.baseline)
-  claim describe(result[4..], "new", comparison.improved)
+  claim describe(result[..4], "old", comparison.baseline, comparison.job.gamut)
+  claim describe(result[4..], "new", comparison.improved, comparison.job.gamut)
 
-  files_for("old", comparison.baseline) + files_for("new", comparison.improved)
+  gamut = comparison.job.gamut
+  files_for("old", comparison.baseline, gamut) + files_for("new", comparison.improved, gamut)
 }
 
-fn files_for(prefix: Str, conversion: Conversion) -> List<Output> {
-  claim describe(result, prefix, conversion)
+fn files_for(prefix: Str, conversion: Conversion, gamut: Gamut) -> List<Output> {
+  claim describe(result, prefix, conversion, gamut)
 
   screen = conversion.screen
   errors = conversion.errors.map(error => Int(error))
   [
-    Output { name: "{prefix}.txt", contents: grid.of_screen(screen).into_bytes() },
+    Output { name: "{prefix}.txt", contents: grid.of_screen(screen, gamut).into_bytes() },
     Output { name: "{prefix}.ppm", contents: ppm.encode(screen.picture()) },
     Output {
       name: "{prefix}-errors.txt",

@@ -54,21 +54,29 @@ proof fn names_make_a_palette(names: [[u8]], palette: [Color]) {
   parts_one(line, '\n')
 }
 
-proof fn header_and_rows_show(header: [u8], rows: [u8], entries: [Int], screen: Screen) {
+proof fn header_and_rows_show(
+  header: [u8],
+  rows: [u8],
+  entries: [Int],
+  screen: Screen,
+  gamut: Gamut,
+) {
   spec tiling = screen.tiling
   spec text = header + ['\n'] + rows
 
-  require palette_in(header) == screen.palette.map(color => some(Int(color))), not header.has('\n')
+  require palette_in(header) == screen.palette.map(color => some(Int(color)))
+  require header.parts('\n').size == header_size(gamut)
+  require gamut is :unlimited or has_codes(header.parts('\n')[1], screen.palette, gamut)
   require has_numbers(rows, entries, tiling)
   require every position, entry in entries {
     screen.palette.get(entry) == screen.color_at(position)
   }
 
-  claim shows(text, screen)
+  claim shows(text, screen, gamut)
 
   prove every y in 0..tiling.height {
     every x in 0..tiling.width {
-      color_in(text, x, y) == Int(screen.color_at(y * tiling.width + x))
+      color_in(text, gamut, x, y) == Int(screen.color_at(y * tiling.width + x))
     }
   } by {
     prove words(rows.parts('\n')[y])[x] == signed_decimal(entries[y * tiling.width + x])
