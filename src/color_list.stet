@@ -11,8 +11,8 @@ pub type BadList = bad_word(word: Text, line: Int) | bad_count(words: Int)
 pub BadList is Shown {
   fn text(self) -> LogLine {
     match self {
-      :bad_word(word, line) => "line {line}: {word} isn't a color of six hex digits"
-      :bad_count(words) => "it has {words} colors, and needs from 1 to {max_words}"
+      :bad_word(word, line) => "line {line} of the color list: {word} isn't six hex digits"
+      :bad_count(words) => "the color list has {words} colors, and needs from 1 to {max_words}"
     }
   }
 }

@@ -1,10 +1,14 @@
 // two-colors PICTURE OUT [--colors N] [--tile WxH] [--edges PERCENT] [--lock COLUMN,ROW]...
+//   [--bits R,G,B | --color-list FILE]
 //
 // Reads a picture, converts it in the old way and the new, and saves the results in the folder OUT.
 import cli
 import io
+import ./bits { Bits }
+import ./color_list { BadList }
 import ./comparison { Comparison }
 import ./draft { EdgeWeight }
+import ./gamut { Gamut }
 import ./job { BadLock, Job, Lock, PaletteSize }
 import ./ppm
 import ./report { Output }
@@ -18,7 +22,9 @@ data Options {
   tile: TileSize = TileSize { width: 8, height: 8 },  // a tile's size, in pixels
   edges: EdgeWeight = 50,  // how much visible tile edges count, beside the error
   locks: List<Lock>,  // keep a tile's exact colors, as in 3,0, or several tiles', as in 0-9,2-3
-}
+  bits: Bits?,  // the display only has this many bits for red, green and blue, as in 3,3,2
+  color_list: cli.File?,  // the display only has the colors in this file, each as six hex digits
+} where bits is none or color_list is none, "--bits and --color-list can't both be given"
 
 Options is cli.Cli {
   picture as "PICTURE",
@@ -26,21 +32,31 @@ Options is cli.Cli {
   colors as "--colors N",
   tile as "--tile WxH",
   edges as "--edges PERCENT",
-  locks as "--lock COLUMN,ROW"
+  locks as "--lock COLUMN,ROW",
+  bits as "--bits R,G,B",
+  color_list as "--color-list FILE"
 }
 
 // Only `save` changes files, and only `run` calls it.
 claim never uses files except [files.read, save]
 claim never uses save except [run]
 
-data WouldOverwrite { name: Text }
+data WouldOverwrite { input: LogLine, name: Text }
 
 fn place_of(output: Output, folder: Path) -> Path { "{folder}/{output.name}" }
 
-fn save(outputs: [Output], folder: Path, original: Path) {
-  // **Rule 6.** Nothing is removed or replaced until it's known not to be the original.
+fn save(outputs: [Output], folder: Path, original: Path, list: Path?) {
+  // **Rule 6.** Nothing is removed or replaced until it's known not to be the original or the list.
   claim before io.remove(path, _) { io.is_same_file(original, path) returned false }
   claim before io.save(path, _, _) { io.is_same_file(original, path) returned false }
+  claim before io.remove(path, _) {
+    if list is some(listed) { io.is_same_file(listed, path) returned false }
+  }
+
+  claim before io.save(path, _, _) {
+    if list is some(listed) { io.is_same_file(listed, path) returned false }
+  }
+
   claim never uses files except [files.read, io.make_folders, io.lock, io.remove, io.save]
 
   // Each output is saved under its own name, and nothing else is saved.
@@ -73,7 +89,11 @@ fn save(outputs: [Output], folder: Path, original: Path) {
   _lock = io.lock("{folder}/")
   for output in outputs {
     if io.is_same_file(original, place_of(output, folder)) {
-      fail WouldOverwrite { name: output.name }
+      fail WouldOverwrite { input: "picture", name: output.name }
+    }
+
+    if list is some(listed) and io.is_same_file(listed, place_of(output, folder)) {
+      fail WouldOverwrite { input: "color list", name: output.name }
     }
   }
 
@@ -81,11 +101,29 @@ fn save(outputs: [Output], folder: Path, original: Path) {
   for output in outputs { io.save(place_of(output, folder), output.contents) }
 }
 
+fn read_gamut(options: Options) -> Gamut {
+  if options.bits is some(bits) { return :bits(bits) }
+  file = options.color_list else return :unlimited
+  :listed(color_list.decode(io.read(file.path())))
+}
+
+// The gamut has the bits that were given, or the colors that were read from the list's file.
+spec fn is_given(gamut: Gamut, options: Options) -> Bool {
+  match gamut {
+    :unlimited => options.bits is none and options.color_list is none
+    :bits(bits) => options.bits == bits
+    :listed(colors) => options.color_list is some(file) and any io.read(path, _) returned bytes {
+      path == file.path() and color_list.decode(bytes) returned colors
+    }
+  }
+}
+
 // The job has the picture that was read from the artist's file, and the options that were given.
 spec fn is_asked_for(job: Job, options: Options) -> Bool {
   job.tiling.tile == options.tile
     and job.palette_size == options.colors
     and job.locks == options.locks
+    and is_given(job.gamut, options)
     and any io.read(path, _) returned bytes {
       path == options.picture.path() and ppm.decode(bytes) returned job.picture
     }
@@ -94,9 +132,10 @@ spec fn is_asked_for(job: Job, options: Options) -> Bool {
 fn run(options: Options) {
   // **Rules 3 and 5.** The files are those of one comparison, of the job that was asked for. A
   // refused lock leaves no job, so then nothing is written.
-  claim before save(outputs, folder, original) {
+  claim before save(outputs, folder, original, list) {
     folder == options.out.path()
       and original == options.picture.path()
+      and list == options.color_list?.path()
       and any Comparison.new(_, edges) returned comparison {
         edges == options.edges
           and is_asked_for(comparison.job, options)
@@ -115,9 +154,10 @@ fn run(options: Options) {
   claim if succeeds { Console.print called }
 
   picture = ppm.decode(io.read(options.picture.path()))
-  job = Job(picture, options.tile, options.colors, options.locks)
+  job = Job(picture, options.tile, options.colors, options.locks, read_gamut(options))
   comparison = Comparison(job, options.edges)
-  save(report.outputs(comparison), options.out.path(), options.picture.path())
+  outputs = report.outputs(comparison)
+  save(outputs, options.out.path(), options.picture.path(), options.color_list?.path())
   Console.print(report.summary(comparison))
 }
 
@@ -126,9 +166,12 @@ fn main() -> u8 {
   run(options) catch e {
     return match e {
       ppm.Damage(damage) => io.report(1, "two-colors: {options.picture}: {damage.message}")
+      BadList(reason) => io.report(1, "two-colors: {reason}")
       BadLock(reason) => io.report(1, "two-colors: {reason}")
-      WouldOverwrite(output) =>
-        io.report(2, "two-colors: the picture is {output.name} in OUT, and would be overwritten")
+      WouldOverwrite(clash) => io.report(
+        2,
+        "two-colors: the {clash.input} is {clash.name} in OUT, and would be overwritten",
+      )
       io.Error(reason) => io.report(2, "two-colors: {reason}")
     }
   }

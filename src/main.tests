@@ -2,7 +2,7 @@
 import server/scenarios { CommandResult, check_concurrent, read_file, run_command, write_file }
 import ./model
 import ./picture { Color, Picture }
-import ./samples { Recipe }
+import ./samples { Board, Recipe }
 
 // Black, black and white are followed by red, which is rare, and then by two shades of gray.
 const stripes = "P3 6 1 255  0 0 0  0 0 0  255 255 255  255 0 0  100 100 100  120 120 120\n"
@@ -37,7 +37,16 @@ fn command_for(job: Job, edge_weight: EdgeWeight, folder: Str) -> Text {
   write_file("job.ppm", ppm.encode(job.picture))
   locks = job.locks.map(lock => " --lock {lock}").join("")
   options = "--colors {job.palette_size} --tile {job.tiling.tile} --edges {edge_weight}"
-  "job.ppm {folder} {options}{locks}"
+  display = match job.gamut {
+    :unlimited => ""
+    :bits(bits) => " --bits {bits}"
+    :listed(colors) => {
+      write_file("job.hex", colors.map(color => Int(color).hex(6)).join("\n"))
+      " --color-list job.hex"
+    }
+  }
+
+  "job.ppm {folder} {options}{locks}{display}"
 }
 
 fn saved(name: Str) -> List<u8> {
@@ -60,7 +69,15 @@ fn check_files(prefix: Str, job: Job) -> List<Color> {
   text = saved("{prefix}.txt")
   lines = text.lines()
   palette = read_numbers(lines[0].strip_prefix("palette ") else panic("no palette"), 16)
-  shown: List<Color> = read_grid(lines[1..], job).map(entry => u32(palette[entry]))
+  is_limited = job.gamut is not :unlimited
+  if is_limited {
+    codes = read_numbers(lines[1].strip_prefix("codes ") else panic("no codes"), 10)
+    expect codes.map(code => model.loaded(job.gamut, code)) == palette.map(color => Color.of(color))
+    expect Set.of(palette).size == palette.size
+  }
+
+  rows = lines[if is_limited { 2 } else { 1 }..]
+  shown: List<Color> = read_grid(rows, job).map(entry => u32(palette[entry]))
   expect palette.size <= job.palette_size
   expect ppm.decode(saved("{prefix}.ppm")) == Picture { ..job.picture, pixels: shown }
 
@@ -84,10 +101,13 @@ fn totals(job: Job, shown: [Color]) -> Text {
   "total error {error}; tile edges {model.edges(job, shown).with_commas()}"
 }
 
-test "the files and the totals keep every rule" (recipe: Recipe, edge_weight: EdgeWeight)
-    with scenarios {
+test "the files and the totals keep every rule" (
+  recipe: Recipe,
+  board: Board,
+  edge_weight: EdgeWeight,
+) with scenarios {
   with_tool(() => {
-    job = recipe.job()
+    job = each(recipe.job(), recipe.job(board))
     outcome = run_command(command_for(job, edge_weight, "out"))
     (baseline, improved) = (check_files("out/old", job), check_files("out/new", job))
     expect model.total_error(job, improved) <= model.total_error(job, baseline)
@@ -98,10 +118,11 @@ test "the files and the totals keep every rule" (recipe: Recipe, edge_weight: Ed
 
 test "the same picture and options give the same files, whatever the folder held" (
   recipe: Recipe,
+  board: Board,
   edge_weight: EdgeWeight,
 ) with scenarios {
   with_tool(() => {
-    job = recipe.job()
+    job = each(recipe.job(), recipe.job(board))
     first = run_command(command_for(job, edge_weight, "first"))
     expect run_command("in.ppm second").exit_code == 0
     write_file("second/notes.txt", "mine")
@@ -169,6 +190,114 @@ test "the original is never overwritten" with scenarios {
     expect run_command("out/{name} out/../out")
       == refusal(2, "the picture is {name} in OUT, and would be overwritten")
     expect read_file("out/{name}") == stripes
+    expect output_names.all(other => other == name or read_file("out/{other}") is none)
+  })
+}
+
+fn printed(old_error: Str, old_edges: Str, new_error: Str, new_edges: Str) -> CommandResult {
+  old_line = "old: total error {old_error}; tile edges {old_edges}\n"
+  CommandResult { stdout: old_line + "new: total error {new_error}; tile edges {new_edges}\n" }
+}
+
+test "with --bits, both pictures are measured against the true original" with scenarios {
+  with_tool(() => {
+    write_file(
+      "in.ppm",
+      """
+        P3 6 2 255
+        10 20 160  20 10 175  15 90 165  250 240 90  240 160 10  255 175 0
+        5 5 170  0 80 180  10 85 160  245 250 80  250 245 95  255 255 250
+        """,
+    )
+    expect run_command("in.ppm out --bits 2,2,2 --colors 3 --tile 3x2 --edges 0")
+      == printed("189,575", "78,775", "150,475", "35,425")
+  })
+}
+
+test "a pixel halfway between two levels goes to the lower" with scenarios {
+  with_tool(() => {
+    write_file("in.ppm", "P3 6 1 255  18 0 0  18 0 0  18 0 0  36 0 0  36 0 0  255 255 255")
+    expect run_command("in.ppm out --bits 3,3,2 --colors 2 --tile 6x1 --edges 0")
+      == printed("553,041", "0", "1,944", "0")
+    expect read_file("out/old.txt") == "palette 000000 240000\ncodes 0 32\n0 0 0 1 1 1\n"
+  })
+}
+
+test "with a list, the new picture takes a color that's no pixel's nearest" with scenarios {
+  with_tool(() => {
+    write_file(
+      "in.ppm",
+      "P3 6 1 255  0 0 0  100 100 100  255 255 255  255 255 255  10 10 10  90 90 90",
+    )
+    write_file(
+      "grays.hex",
+      "; the gray board\r\n000000 646464\r\n000000 ; black again\r\n323232\tFFffFF",
+    )
+    expect run_command("in.ppm out --color-list grays.hex --colors 4 --tile 3x1 --edges 0")
+      == printed("434,250", "0", "73,800", "0")
+    expect read_file("out/new.txt") == "palette 323232 646464 ffffff\ncodes 3 1 4\n0 0 2 2 0 0\n"
+  })
+}
+
+test "a makeable tile can be locked, and so can every tile of a result" with scenarios {
+  with_tool(() => {
+    write_file(
+      "in.ppm",
+      """
+        P3 6 2 255
+        255 0 0  0 0 85  10 160 20  0 180 0  250 250 240  160 175 165
+        0 0 85  255 0 0  5 170 10  90 165 80  255 245 255  250 255 250
+        """,
+    )
+    options = "--bits 2,2,2 --colors 3 --tile 2x2"
+    expect run_command("in.ppm out {options} --edges 0 --lock 0,0")
+      == printed("1,183,450", "26,750", "590,575", "22,175")
+    expect run_command("out/new.ppm again {options} --lock 0-2,0") == printed("0", "0", "0", "0")
+  })
+}
+
+test "a locked color that isn't makeable is refused, and nothing is written" with scenarios {
+  with_tool(() => {
+    write_file("in.ppm", "P3 2 1 255  0 0 0  90 230 220")
+    expect run_command("in.ppm out --bits 2,2,2 --lock 0,0")
+      == refusal(1, "tile 0,0 can't be locked: 5ae6dc isn't makeable, and its nearest is 55ffff")
+    expect output_names.all(name => read_file("out/{name}") is none)
+  })
+}
+
+test "bad lists and bits are refused, and nothing is written" with scenarios {
+  with_tool(() => {
+    write_file("bad.hex", "000000\nffffff 12345g\n")
+    write_file("empty.hex", "; nothing yet\n")
+    write_file("long.hex", "000000\n".repeat(257))
+    write_file("good.hex", "000000\n")
+    expect run_command("in.ppm out --color-list bad.hex")
+      == refusal(1, "line 2 of the color list: 12345g isn't six hex digits")
+    expect run_command("in.ppm out --color-list empty.hex")
+      == refusal(1, "the color list has 0 colors, and needs from 1 to 256")
+    expect run_command("in.ppm out --color-list long.hex")
+      == refusal(1, "the color list has 257 colors, and needs from 1 to 256")
+    expect run_command("in.ppm out --color-list x") == refusal(2, "\"x\": no such file or folder")
+    for option in [
+      "--bits 0,2,2",
+      "--bits 2,9,2",
+      "--bits 2,2",
+      "--bits 2,2,2 --color-list good.hex",
+    ] {
+      expect run_command("in.ppm out {option}").exit_code == 2
+    }
+
+    expect output_names.all(name => read_file("out/{name}") is none)
+  })
+}
+
+test "the color list is never overwritten" with scenarios {
+  with_tool(() => {
+    name = each(output_names)
+    write_file("out/{name}", "000000 ffffff\n")
+    expect run_command("in.ppm out/../out --color-list out/{name}")
+      == refusal(2, "the color list is {name} in OUT, and would be overwritten")
+    expect read_file("out/{name}") == "000000 ffffff\n"
     expect output_names.all(other => other == name or read_file("out/{other}") is none)
   })
 }
