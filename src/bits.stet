@@ -21,10 +21,43 @@ pub Bits is FromText {
 
 fn parse_depth(text: Str) -> Depth? { Depth.of(try text.parse_digits(10)) }
 
-fn level_count(depth: Depth) -> Int { 1 << depth }
+spec fn top_level(depth: Depth) -> Int { 2.pow(depth) - 1 }
+
+// Level k shows k × 255 / the top level, rounded. So the value is within a half of that.
+spec fn shows(depth: Depth, level: Int, value: Int) -> Bool {
+  top = top_level(depth)
+  0 <= level <= top and -top < 2 * (value * top - level * 255) < top
+}
+
+spec fn has_level_for(depth: Depth, value: Int) -> Bool {
+  any level in 0..=top_level(depth) { shows(depth, level, value) }
+}
+
+pub spec fn Bits.is_makeable(self, color: Color) -> Bool {
+  has_level_for(@red, Int(color) / 0x10000)
+    and has_level_for(@green, Int(color) / 0x100 % 0x100)
+    and has_level_for(@blue, Int(color) % 0x100)
+}
+
+// The display unpacks this code into levels that show this color.
+pub spec fn Bits.loads(self, code: Int, color: Color) -> Bool {
+  code >= 0
+    and shows(@red, code / 2.pow(@blue) / 2.pow(@green), Int(color) / 0x10000)
+    and shows(@green, code / 2.pow(@blue) % 2.pow(@green), Int(color) / 0x100 % 0x100)
+    and shows(@blue, code % 2.pow(@blue), Int(color) % 0x100)
+}
+
+fn level_count(depth: Depth) -> Int {
+  claim result == 2.pow(depth)
+
+  1 << depth
+}
 
 // Returns what a level shows, from 0 to 255.
 fn brightness(depth: Depth, level: Int) -> u8 {
+  require 0 <= level < level_count(depth)
+  claim shows(depth, level, result)
+
   top = level_count(depth) - 1
   u8((level * 255 + top / 2) / top)
 }
@@ -32,6 +65,9 @@ fn brightness(depth: Depth, level: Int) -> u8 {
 // A tie goes to the lower level. Rounding `value * top / 255` wouldn't do, since what a level shows
 // has been rounded too: with three bits, 164 is as near to 146 as to 182.
 fn nearest_level(depth: Depth, value: u8) -> Int {
+  claim 0 <= result <= top_level(depth)
+  claim if has_level_for(depth, value) { shows(depth, result, value) }
+
   top = level_count(depth) - 1
   below = Int(value) * top / 255
   if below == top { return top }
@@ -55,6 +91,9 @@ pub fn Bits.nearest(self, color: Color) -> Color { @color_at(@levels_near(color)
 
 // Packs the color's levels, with red highest. Returns none if the display can't make it.
 pub fn Bits.code_of(self, color: Color) -> Int? {
+  claim (result is not none) == @is_makeable(color)
+  claim if result is some(code) { @loads(code, color) }
+
   if @nearest(color) != color { return none }
   [red, green, blue] = @levels_near(color)
   (red * level_count(@green) + green) * level_count(@blue) + blue

@@ -9,8 +9,34 @@ pub type Gamut =
   | bits(Bits)
   | listed(ColorList)
 
+pub spec fn Gamut.is_makeable(self, color: Color) -> Bool {
+  match self {
+    :unlimited => true
+    :bits(bits) => bits.is_makeable(color)
+    :listed(listed) => listed.has(color)
+  }
+}
+
+// The code loads exactly this color. In a list, it's the first that does.
+pub spec fn Gamut.is_code_for(self, code: Int, color: Color) -> Bool {
+  match self {
+    :unlimited => code == color
+    :bits(bits) => bits.loads(code, color)
+    :listed(listed) => listed.get(code) == color and not listed[..code].has(color)
+  }
+}
+
+// **Rule 7.** Every entry is makeable, and on a limited display no color is listed twice.
+pub spec fn Gamut.is_allowed(self, palette: [Color]) -> Bool {
+  self is :unlimited
+    or (palette.all_distinct(color => color) and every color in palette { @is_makeable(color) })
+}
+
 // Returns the number to load for a color, or none if the display can't make it.
 pub fn Gamut.code_of(self, color: Color) -> Int? {
+  claim (result is not none) == @is_makeable(color)
+  claim if result is some(code) { @is_code_for(code, color) }
+
   match self {
     :unlimited => Int(color)
     :bits(bits) => bits.code_of(color)
@@ -18,10 +44,15 @@ pub fn Gamut.code_of(self, color: Color) -> Int? {
   }
 }
 
-pub fn Gamut.can_make(self, color: Color) -> Bool { @code_of(color) is not none }
+pub fn Gamut.can_make(self, color: Color) -> Bool {
+  claim result == @is_makeable(color)
 
-// Every entry is makeable, and on a limited display no color is listed twice.
+  @code_of(color) is not none
+}
+
 pub fn Gamut.allows(self, palette: [Color]) -> Bool {
+  claim result == @is_allowed(palette)
+
   self is :unlimited
     or every entry, color in palette { @can_make(color) and not palette[..entry].has(color) }
 }

@@ -80,11 +80,12 @@ spec fn color_named(word: [u8]) -> Int? {
   Int(red) * 0x10000 + Int(green) * 0x100 + Int(blue)
 }
 
-// The line is the word "codes", and then the code for each of the palette's entries, in order.
+// **Rule 7.** The line is the word "codes", and then the code for each of the palette's entries, in
+// order.
 spec fn has_codes(line: [u8], palette: [Color], gamut: Gamut) -> Bool {
   listed = words(line)
   listed.size == palette.size + 1 and listed[0] == "codes" and every entry, color in palette {
-    gamut.code_of(color) is some(code) and listed[entry + 1] == signed_decimal(code)
+    parsed_int(listed[entry + 1]) is some(code) and gamut.is_code_for(code, color)
   }
 }
 

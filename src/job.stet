@@ -75,8 +75,9 @@ pub type Job {
   claim @locked_colors.all_distinct(color => color)
   claim every color in @locked_colors { is_locked_color(color, @picture, @tiling, @locks) }
 
-  // **Rule 3.** The display can keep the locks: the palette has room for all their colors, and no
-  // locked tile has three.
+  // **Rule 3.** The display can keep the locks: it can make all their colors, the palette has room
+  // for them, and no locked tile has three.
+  claim every color in @locked_colors { @gamut.is_makeable(color) }
   claim every position, color in @picture.pixels {
     if is_under(@locks, @tiling, @tiling.tile_of(position)) { @locked_colors.has(color) }
   }
@@ -126,13 +127,19 @@ pub fn Job.new(
 ) -> Job {
   claim if succeeds { result.picture == old picture and result.locks == old locks }
   claim if succeeds {
-    result.tiling.tile == tile and result.palette_size == palette_size
+    result.tiling.tile == tile and result.palette_size == palette_size and result.gamut == old gamut
   }
 
   // A refusal's reason is true, so locks that the display can keep are accepted.
   spec cut = Tiling { width: old picture.width, height: old picture.height, tile }
   claim (fails :outside(_, _)) == any lock in locks {
     lock.columns.last >= cut.columns() or lock.rows.last >= cut.rows()
+  }
+
+  claim if fails :unmakeable(column, row, color, _) {
+    is_under(locks, cut, row * cut.columns() + column)
+      and colors_in(picture, cut, row * cut.columns() + column).has(color)
+      and not gamut.is_makeable(color)
   }
 
   claim if fails :crowded_tile(column, row, _) {
@@ -160,6 +167,7 @@ pub fn Job.new(
     }
 
     invariant every color in locked_colors { is_locked_color(color, picture, tiling, locks) }
+    invariant every color in locked_colors { gamut.is_makeable(color) }
     invariant every done in 0..number {
       if is_under(locks, tiling, done) { not has_three(colors_in(picture, tiling, done)) }
     }

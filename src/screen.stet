@@ -113,7 +113,7 @@ pub fn Screen.obeys(self, job: Job) -> Bool {
   claim result
     == (@tiling == job.tiling
       and @palette.size <= job.palette_size
-      and job.gamut.allows(@palette)
+      and job.gamut.is_allowed(@palette)
       and @keeps_locks(job))
 
   if @tiling != job.tiling or @palette.size > job.palette_size { return false }

@@ -36,6 +36,9 @@ pub fn improve(job: Job, baseline: Conversion, edge_weight: EdgeWeight) -> Scree
   // **Rule 2.** The palette stays within its size, and each locked color stays where it was.
   claim result.tiling == job.tiling and keeps_limits(result.palette, baseline.screen.palette, job)
 
+  // **Rule 7.** The display can make every entry.
+  claim job.gamut.is_allowed(result.palette)
+
   // **Rule 3.** Every locked pixel is exact.
   claim if has_measured_truly() { result.keeps_locks(job) }
 
@@ -81,6 +84,7 @@ type Search {
   first_colors: ProofOnly<List<Color>>,  // the palette that it started from
 }
   claim keeps_limits(colors_of(@best.pairing.palette), @first_colors, @canvas.job)
+  claim @canvas.job.gamut.is_allowed(colors_of(@best.pairing.palette))
   claim @best.is_for(@canvas)
   claim every method {
     @canvas == old @canvas
@@ -94,6 +98,7 @@ spec fn Search.has_true_palette(self) -> Bool { is_true(@best.pairing.palette, @
 
 fn Search.new(take canvas: Canvas, take start: Pairing, goal: Goal) -> Search {
   proved require start.is_for(canvas), start.palette.size <= canvas.job.palette_size
+  proved require canvas.job.gamut.is_allowed(colors_of(start.palette))
   claim result.first_colors == colors_of(old start.palette)
   claim result.canvas == old canvas and result.goal == goal and result.best.pairing == old start
   claim if old start.error <= goal.ceiling { result.best.counted_error() <= goal.ceiling }
