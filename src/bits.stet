@@ -1,4 +1,7 @@
 // The colors of a display that has a few bits for each channel.
+part proofs/bits
+
+import ./legacy { difference, wins }
 import ./picture { Color, channels, rgb }
 
 // How many bits a channel has.
@@ -21,6 +24,10 @@ pub Bits is FromText {
 
 fn parse_depth(text: Str) -> Depth? { Depth.of(try text.parse_digits(10)) }
 
+spec fn red_of(color: Color) -> Int { Int(color) / 0x10000 }
+spec fn green_of(color: Color) -> Int { Int(color) / 0x100 % 0x100 }
+spec fn blue_of(color: Color) -> Int { Int(color) % 0x100 }
+
 spec fn top_level(depth: Depth) -> Int { 2.pow(depth) - 1 }
 
 // Level k shows k × 255 / the top level, rounded. So the value is within a half of that.
@@ -34,17 +41,17 @@ spec fn has_level_for(depth: Depth, value: Int) -> Bool {
 }
 
 pub spec fn Bits.is_makeable(self, color: Color) -> Bool {
-  has_level_for(@red, Int(color) / 0x10000)
-    and has_level_for(@green, Int(color) / 0x100 % 0x100)
-    and has_level_for(@blue, Int(color) % 0x100)
+  has_level_for(@red, red_of(color))
+    and has_level_for(@green, green_of(color))
+    and has_level_for(@blue, blue_of(color))
 }
 
 // The display unpacks this code into levels that show this color.
 pub spec fn Bits.loads(self, code: Int, color: Color) -> Bool {
   code >= 0
-    and shows(@red, code / 2.pow(@blue) / 2.pow(@green), Int(color) / 0x10000)
-    and shows(@green, code / 2.pow(@blue) % 2.pow(@green), Int(color) / 0x100 % 0x100)
-    and shows(@blue, code % 2.pow(@blue), Int(color) % 0x100)
+    and shows(@red, code / 2.pow(@blue) / 2.pow(@green), red_of(color))
+    and shows(@green, code / 2.pow(@blue) % 2.pow(@green), green_of(color))
+    and shows(@blue, code % 2.pow(@blue), blue_of(color))
 }
 
 fn level_count(depth: Depth) -> Int {
@@ -62,11 +69,19 @@ fn brightness(depth: Depth, level: Int) -> u8 {
   u8((level * 255 + top / 2) / top)
 }
 
+spec fn is_closer(found: Int, rival: Int, value: Int) -> Bool {
+  (found - value).abs() < (rival - value).abs()
+    or ((found - value).abs() == (rival - value).abs() and found <= rival)
+}
+
 // A tie goes to the lower level. Rounding `value * top / 255` wouldn't do, since what a level shows
 // has been rounded too: with three bits, 164 is as near to 146 as to 182.
 fn nearest_level(depth: Depth, value: u8) -> Int {
   claim 0 <= result <= top_level(depth)
   claim if has_level_for(depth, value) { shows(depth, result, value) }
+  claim every other in 0..256 {
+    if has_level_for(depth, other) { is_closer(brightness(depth, result), other, value) }
+  }
 
   top = level_count(depth) - 1
   below = Int(value) * top / 255
@@ -87,7 +102,21 @@ fn Bits.color_at(self, levels: [Int; 3]) -> Color {
 }
 
 // The measure adds up a term for each channel, so each can be rounded by itself.
-pub fn Bits.nearest(self, color: Color) -> Color { @color_at(@levels_near(color)) }
+pub fn Bits.nearest(self, color: Color) -> Color {
+  claim @is_makeable(result)
+  claim every rival: Color {
+    if @is_makeable(rival) { wins(result, rival, color) }
+  }
+
+  found = @color_at(@levels_near(color))
+  prove every rival: Color {
+    if @is_makeable(rival) { wins(found, rival, color) }
+  } by {
+    closer_channels_win(found, rival, color)
+  }
+
+  found
+}
 
 // Packs the color's levels, with red highest. Returns none if the display can't make it.
 pub fn Bits.code_of(self, color: Color) -> Int? {

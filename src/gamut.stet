@@ -1,7 +1,7 @@
 // Which colors the display can make, and the code that loads each one.
 import ./bits { Bits }
 import ./color_list { ColorList }
-import ./legacy { Legacy }
+import ./legacy { Legacy, difference, has_measured_truly, wins }
 import ./picture { Color }
 
 pub type Gamut =
@@ -15,6 +15,16 @@ pub spec fn Gamut.is_makeable(self, color: Color) -> Bool {
     :bits(bits) => bits.is_makeable(color)
     :listed(listed) => listed.has(color)
   }
+}
+
+pub spec fn Gamut.is_nearest(self, found: Color, color: Color) -> Bool {
+  @is_makeable(found) and every rival: Color {
+    if @is_makeable(rival) { wins(found, rival, color) }
+  }
+}
+
+pub spec fn Gamut.are_nearest(self, found: [Color], colors: [Color]) -> Bool {
+  found.size == colors.size and every at, color in colors { @is_nearest(found[at], color) }
 }
 
 // The code loads exactly this color. In a list, it's the first that does.
@@ -68,6 +78,9 @@ pub fn Gamut.few_colors(self) -> List<Color>? {
 
 // Returns each color's nearest makeable one. A tie goes to the lower RGB number.
 pub fn Gamut.nearest(self, colors: [Color]) -> List<Color> {
+  claim if self is :unlimited { result == colors }
+  claim if has_measured_truly() { @are_nearest(result, colors) }
+
   match self {
     :unlimited => copy colors
     :bits(bits) => colors.map(color => bits.nearest(color))
@@ -77,10 +90,32 @@ pub fn Gamut.nearest(self, colors: [Color]) -> List<Color> {
 
 // This asks the C once for each listed color, and not once for each of a picture's pixels.
 fn nearest_listed(listed: ColorList, colors: [Color]) -> List<Color> {
+  claim result.size == colors.size and every color in result { listed.has(color) }
+  claim if has_measured_truly() {
+    every at, color in colors {
+      every rival in listed { wins(result[at], rival, color) }
+    }
+  }
+
   var nearest = List<Color>.filled(colors.size, listed[0])
   var least = Legacy.differences_from(listed[0], colors)
-  for rival in listed[1..] {
+  for done, rival in listed[1..] {
+    invariant if has_measured_truly() {
+      every at, color in colors { leads(nearest[at], least[at], listed[..done + 1], color) }
+    }
+
     for at, found in Legacy.differences_from(rival, colors) {
+      invariant if has_measured_truly() {
+        every index, color in colors {
+          leads(
+            nearest[index],
+            least[index],
+            listed[..done + if index < at { 2 } else { 1 }],
+            color,
+          )
+        }
+      }
+
       if found < least[at] or (found == least[at] and rival < nearest[at]) {
         nearest[at] = rival
         least[at] = found
@@ -89,4 +124,9 @@ fn nearest_listed(listed: ColorList, colors: [Color]) -> List<Color> {
   }
 
   nearest
+}
+
+// `found` has this difference from the color, and none of the rivals beats it.
+spec fn leads(found: Color, least: Int, rivals: [Color], color: Color) -> Bool {
+  least == difference(color, found) and every rival in rivals { wins(found, rival, color) }
 }

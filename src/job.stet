@@ -1,5 +1,6 @@
 // What both converters are asked to do: a picture, the display's limits and the artist's locks.
 import ./gamut { Gamut }
+import ./legacy { has_measured_truly }
 import ./picture { Color, Picture }
 import ./tiling { TileSize, Tiling }
 
@@ -136,10 +137,11 @@ pub fn Job.new(
     lock.columns.last >= cut.columns() or lock.rows.last >= cut.rows()
   }
 
-  claim if fails :unmakeable(column, row, color, _) {
+  claim if fails :unmakeable(column, row, color, nearest) {
     is_under(locks, cut, row * cut.columns() + column)
       and colors_in(picture, cut, row * cut.columns() + column).has(color)
       and not gamut.is_makeable(color)
+      and if has_measured_truly() { gamut.is_nearest(nearest, color) }
   }
 
   claim if fails :crowded_tile(column, row, _) {

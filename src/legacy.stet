@@ -1,5 +1,4 @@
 // The club's old C module, in legacy/. legacy.c is the glue.
-import ./gamut { Gamut }
 import ./job { Job }
 import ./picture { Color }
 import ./screen { Screen }
@@ -39,6 +38,12 @@ pub spec fn difference(a: Color, b: Color) -> Int {
   2 * red * red + 4 * green * green + 3 * blue * blue
 }
 
+// `found` is nearer to the color than its rival is, or it's as near and its number isn't higher.
+pub spec fn wins(found: Color, rival: Color, color: Color) -> Bool {
+  difference(color, found) < difference(color, rival)
+    or (difference(color, found) == difference(color, rival) and found <= rival)
+}
+
 // Each of `found` is the difference between the colors at its place in the two lists.
 pub spec fn are_differences(found: [Difference], these: [Color], those: [Color]) -> Bool {
   found.size == these.size == those.size
@@ -63,10 +68,13 @@ pub spec fn has_measured_truly() -> Bool {
 // Returns the old converter's picture. The C knows nothing of what the display can make, so it's
 // given each pixel's nearest.
 pub fn convert(job: Job) -> Screen {
-  claim any Gamut.nearest(gamut, colors) returned pixels {
-    gamut == job.gamut
-      and colors == job.picture.pixels
-      and Legacy.convert(job.tiling, pixels, job.palette_size, job.locked_colors) returned result
+  claim any Legacy.convert(tiling, pixels, palette_size, reserved) returned screen {
+    screen == result
+      and tiling == job.tiling
+      and palette_size == job.palette_size
+      and reserved == job.locked_colors
+      and (job.gamut is not :unlimited or pixels == job.picture.pixels)
+      and if has_measured_truly() { job.gamut.are_nearest(pixels, job.picture.pixels) }
   }
 
   pixels = job.gamut.nearest(job.picture.pixels)
