@@ -1,9 +1,11 @@
 #!/usr/bin/env python3
 # Runs the built program, $PROGRAM, on full-size pictures, and checks the rules from its files alone.
+import itertools
 import os
 import random
 import re
 import subprocess
+import time
 from pathlib import Path
 
 
@@ -22,11 +24,26 @@ def difference(a, b):
     return 2 * (a[0] - b[0]) ** 2 + 4 * (a[1] - b[1]) ** 2 + 3 * (a[2] - b[2]) ** 2
 
 
-def check(picture, colors=16, tile=(8, 8), edges=50, locked=()):
+def with_bits(*depths):
+    """Returns the option for a display, and the color that each of its codes loads."""
+    levels = [[round(k * 255 / (2**depth - 1)) for k in range(2**depth)] for depth in depths]
+    return "--bits=" + ",".join(map(str, depths)), list(itertools.product(*levels))
+
+
+def with_list(colors):
+    Path("list.hex").write_text("".join(bytes(color).hex() + "\n" for color in colors))
+    return "--color-list=list.hex", colors
+
+
+def check(picture, colors=16, tile=(8, 8), edges=50, locked=(), display=None):
     """Returns the total error and the tile edges that were printed, under "old" and "new"."""
     command = [os.environ["PROGRAM"], str(picture), "out", f"--colors={colors}", f"--edges={edges}"]
     command += [f"--tile={tile[0]}x{tile[1]}"] + [f"--lock={x},{y}" for x, y in locked]
-    printed = subprocess.check_output(command, text=True).replace(",", "")
+    option, makeable = display or (None, None)
+    started = time.monotonic()
+    printed = subprocess.check_output(command + ([option] if display else []), text=True)
+    assert not display or time.monotonic() - started < 10, option
+    printed = printed.replace(",", "")
     lines = re.findall(r"(\w+): total error (\d+); tile edges (\d+)\n", printed)
     totals = {name: (int(error), int(added)) for name, error, added in lines}
 
@@ -34,6 +51,9 @@ def check(picture, colors=16, tile=(8, 8), edges=50, locked=()):
     for name in ["old", "new"]:
         header, *rows = Path(f"out/{name}.txt").read_text().splitlines()
         palette = [tuple(bytes.fromhex(word)) for word in header.split()[1:]]
+        if display:
+            assert rows.pop(0) == " ".join(["codes"] + [str(makeable.index(c)) for c in palette])
+            assert len(set(palette)) == len(palette)
         shown = [palette[entry] for entry in read_grid(rows, width)]
         assert len(palette) <= colors and len(shown) == len(original)
         assert read_ppm(f"out/{name}.ppm") == (width, shown)
@@ -62,6 +82,9 @@ softened = check(harbor, locked=badge)
 assert softened["new"][0] < softened["old"][0] / 2, softened
 assert softened["new"][1] < plain["new"][1], (softened, plain)
 
+# Without --bits or --color-list, the totals are what they were before those options.
+assert softened == {"old": (149_517_225, 20_836_425), "new": (69_694_671, 12_299_819)}
+
 # Another process, with its memory laid out anew, writes the same bytes.
 os.rename("out", "earlier")
 assert check(harbor, locked=badge) == softened
@@ -71,6 +94,17 @@ for file in Path("earlier").iterdir():
 # What the display can already show comes back as it was.
 os.rename("out/new.ppm", "fitted.ppm")
 assert check("fitted.ppm") == {"old": (0, 0), "new": (0, 0)}
+
+# On a limited display, the new picture beats a palette that was rounded by hand.
+for depths, by_hand in [((2, 2, 2), 425_715_250), ((3, 3, 2), 233_646_722), ((4, 4, 4), 76_070_096)]:
+    totals = check(harbor, display=with_bits(*depths))
+    assert totals["new"][0] < by_hand, (depths, totals)
+
+# The longest lists: one that's scattered, and one with many near colors.
+scattered = random.Random(2)
+for listed in [[tuple(scattered.randbytes(3)) for _ in range(256)], [(v, v, v) for v in range(256)]]:
+    for weight in [0, 50]:
+        check(harbor, edges=weight, display=with_list(listed))
 
 # In noise nearly every pixel has its own color. These tiles don't divide the picture evenly.
 Path("noise.ppm").write_bytes(b"P6\n640 480\n255\n" + random.Random(1).randbytes(640 * 480 * 3))

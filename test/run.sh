@@ -25,3 +25,18 @@ for folder in hard soft; do
   test "$(ls "$folder")" = new.ppm
   cmp in.ppm kept.ppm
 done
+
+# A color list is protected in the same ways.
+printf '000000 ff0000\n' > list.hex
+mkdir hard-list soft-list
+ln list.hex hard-list/new.txt
+ln -s ../list.hex soft-list/new.txt
+for folder in hard-list soft-list; do
+  code=0
+  "$PROGRAM" in.ppm "$folder" --color-list list.hex 2> "$folder.err" || code=$?
+  test "$code" = 2
+  test "$(ls "$folder")" = new.txt
+  test "$(cat list.hex)" = '000000 ff0000'
+done
+grep -q 'the color list is new.txt' hard-list.err
+grep -q 'access is denied' soft-list.err  # The runtime follows no link out of OUT.
