@@ -26,21 +26,32 @@ The picture is a PPM file, P3 or P6. The second operand is the folder for the re
 | `--tile WxH` | 8x8 | A tile's size, in pixels |
 | `--edges PERCENT` | 50 | How much tile edges count beside the error, from 0 to 10000 |
 | `--lock COLUMN,ROW` | | Keeps a tile's exact colors. Tiles are counted from 0,0 at the top left. It takes ranges, as in `0-9,2-3`, and can be repeated |
+| `--bits R,G,B` | | The display has this many bits for each channel, from 1 to 8. Level k of b bits shows k×255/(2^b−1), rounded |
+| `--color-list FILE` | | The display has only the colors in this file: 1 to 256 words of six hex digits, parted by blanks or line ends. `;` starts a comment |
+
+Without `--bits` or `--color-list`, the display can make any 24-bit color. With one of them (not
+both), each palette has only makeable colors, and none twice. A color's *nearest* is the makeable
+color least different from it, and a tie goes to the lower RGB number. The old converter runs on each
+pixel's nearest, while the new one chooses among all makeable colors. Both are still measured against
+the true original. A locked tile's colors have to be makeable already.
 
 | File | Contents |
 |-|-|
-| old.txt, new.txt | A line such as `palette 191428 5ae6dc …`, and then a grid with each pixel's place in that list, from 0 |
+| old.txt, new.txt | A line such as `palette 191428 5ae6dc …`, and then a grid with each pixel's place in that list, from 0. With `--bits` or `--color-list`, a line such as `codes 0 250 …` comes between them |
 | old.ppm, new.ppm | What the display would show |
 | old-errors.txt, new-errors.txt | A grid with each pixel's error |
 | old-errors.ppm, new-errors.ppm | The same as a heat map, on a fixed scale: black for no error, then red, yellow and white |
+
+A code is the number to load for an entry. With `--bits` it's the three levels packed together, red
+highest, so under 3,3,2 ffdbaa is 250. With a list it's the color's first place there, from 0.
 
 A pixel's error is 2r² + 4g² + 3b², where r, g and b are how far its red, green and blue are from the
 original's. "Tile edges" adds up, for each two pixels that touch across a tile's border, how much
 more they differ than they did in the original.
 
-It exits with 1 for a damaged picture or a lock that the display can't keep, and with 2 for a wrong
-option or a file that can't be read or written. If the files were saved but the totals couldn't be
-printed, it exits with 101, or with 141 for a closed pipe.
+It exits with 1 for a damaged picture, a bad color list or a lock that the display can't keep, and
+with 2 for a wrong option or a file that can't be read or written. If the files were saved but the
+totals couldn't be printed, it exits with 101, or with 141 for a closed pipe.
 
 With the defaults, 320×200 pixels take about a second, and 1920×1080 about 90 seconds and 750 MB.
 Large palettes and tiny tiles are slow, and need 50 to 100 bytes for each pair of colors in each tile.
@@ -48,27 +59,33 @@ At 320×200, 64 colors take 20 seconds, 1x1 tiles take a minute and 800 MB, and 
 six minutes and 1.7 GB.
 
 ## What's proved
-The proofs start from the picture and the options once they've been read, and end at the bytes that
-are handed over to be saved. They're about runs that get that far, so they don't show that a run
-finishes.
+The proofs start from the picture, the options and any color list once they've been read, and end at
+the bytes that are handed over to be saved. They're about runs that get that far, so they don't show
+that a run finishes.
 
 Whatever the C does:
 - In old.txt and new.txt, read as text, no tile has more than two colors, and every color is from
   the palette on the first line. That palette and the grid are exactly the converter's own.
+- With `--bits` or `--color-list`, their second line has a code for each entry, in order, which loads
+  exactly that color. In a list, it's the color's first place.
 - Each preview shows the same colors as its grid. Each printed total error is the sum of its error
   grid, and each heat map is black just where that grid has 0.
-- The old picture is the C's own answer for the picture, the limits and exactly the locked colors.
+- The old picture is the C's own answer for the limits and exactly the locked colors. Without
+  `--bits` or `--color-list`, it's given the picture as it is.
 - The new picture is the search's own answer, and the search is given the weight from `--edges`.
-- The search keeps the palette within `--colors`, and never exchanges a locked color.
-- Locks are refused just when one is outside the picture, a locked tile has more than two colors, or
-  the locked tiles have more colors than the palette holds. Then nothing is written.
+- The search keeps the palette within `--colors`, and never exchanges a locked color. With `--bits` or
+  `--color-list`, it keeps every entry makeable, and lists none twice.
+- Locks are refused just when one is outside the picture, a locked tile has an unmakeable color or
+  more than two colors, or the locked tiles have more colors than the palette holds. Then nothing is
+  written.
 - What's saved is the eight files of one comparison, made from the picture and the options that were
   given. A run only succeeds, or prints its totals, once all eight are saved.
 - Only those eight names are removed, and all of them are before any is saved. No file is removed or
-  replaced unless it was first found not to be the original.
+  replaced unless it was first found not to be the original or the color list.
 
 A proof can't read C. So the rest suppose that the C's differences follow the formula above, which is
 only tested:
+- With `--bits` or `--color-list`, the old converter is given each pixel's nearest.
 - Each number in an error grid is the difference between the original's pixel and the one that's
   shown there.
 - The pair that's found as a tile's best, before edges are weighed, has the least error of any in the
@@ -84,17 +101,23 @@ Before anything is written, both pictures are checked, and measured again by the
 proved that the comparison which the files are made from has passed these checks, whatever the C
 does. Only a fault in the C can fail one, and the program would then stop with a panic.
 - The palette is no larger than `--colors`.
+- With `--bits` or `--color-list`, every entry is makeable, and none is listed twice.
 - Every pixel of a locked tile has its original color.
 - The new picture's total error is no more than the old one's.
 
 ## What's only tested
 - All of the C: its measure, its choice of colors, that its own picture passes the checks, and that
   it leaves alone a picture which the display can already show.
-- Reading the picture and the options.
+- Reading the picture, the options and the color list, and the wording of refusals.
 - That the search ends, and that no index or sum goes out of range on the way. Those are guarded, so
   one that did would stop the program before it wrote anything.
 - How good the new picture is: choosing exchanges, and measuring and softening edges. The search
   stops when it no longer gains, so it may miss the best palette.
+- That with `--edges 0` and at most 256 makeable colors, each tile ends on its best pair, and no
+  single addition or exchange would lower the error. With more colors than that, the search tries the
+  makeable ones nearest to its averages, and those one level away from each entry.
+- That the harbor beats a palette rounded by hand with bits 2,2,2, 3,3,2 and 4,4,4, and that those
+  and a list of 256 each take under ten seconds.
 - That the same picture and options give the same files. The compiler does check that converting
   reaches nothing but the C.
 - The heat map's scale, the paths that the files get, and what's left after a disk fault or two runs
@@ -102,5 +125,5 @@ does. Only a fault in the C can fail one, and the program would then stop with a
 
 The old converter, the refusal of locks and the search's parts are compared with slow, plain versions
 on generated jobs. Those have up to 9×9 pixels and 20 entries, with near colors, ties and ranges of
-locks. The rules are also checked from the files alone, for those jobs and, by a script, for
-full-size pictures.
+locks, and with any bits or a list of up to 24 colors. The rules are also checked from the files
+alone, for those jobs and, by a script, for full-size pictures.
