@@ -7,8 +7,6 @@ proof fn closer_has_lesser_square(found: Int, rival: Int, value: Int) {
   spec near = value - found
   spec far = value - rival
   claim near * near < far * far or (near * near == far * far and found <= rival)
-
-  mul_monotonic(near.abs(), far.abs(), near.abs())
 }
 
 proof fn closer_channels_win(found: Color, rival: Color, color: Color) {
@@ -20,6 +18,4 @@ proof fn closer_channels_win(found: Color, rival: Color, color: Color) {
   closer_has_lesser_square(red_of(found), red_of(rival), red_of(color))
   closer_has_lesser_square(green_of(found), green_of(rival), green_of(color))
   closer_has_lesser_square(blue_of(found), blue_of(rival), blue_of(color))
-  unfold difference(color, found)
-  unfold difference(color, rival)
 }
