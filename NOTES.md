@@ -1,7 +1,11 @@
 # Notes
 
 ## Open questions
-None.
+1. What should happen to a `--border` that the display can't make? Rounding it would break rule 8,
+   and keeping it would break rule 7. For now it's refused like an unmakeable lock, with exit code 1,
+   and its nearest is named.
+2. What should happen if the locked colors fill the palette, and the border isn't one of them? Making
+   room would break rule 2 or 3. For now that's refused too, with exit code 1.
 
 ## Rules that must always hold
 1. No tile shows more than two colors.
@@ -14,6 +18,9 @@ None.
 6. My original picture is never overwritten, and nor is my color list.
 7. Every entry of both palettes is a color that the display can make, and its code loads exactly
    that color.
+8. When I give a border, entry 0 of both palettes is exactly that color. If the display can't do
+   that, I'm told so and nothing is written.
+9. Without `--border`, every result is byte for byte what it was before that option.
 
 ## Other rules
 - The display can make any 24-bit color, unless `--bits` or `--color-list` says otherwise. With
@@ -23,7 +30,8 @@ None.
   word, even a byte order mark or a CR with no LF. The first bad word is reported, however many
   words there are.
 - If several locked tiles can't be kept, the first is named, going by rows. An unmakeable color in it
-  is reported before a third color is.
+  is reported before a third color is. Anything wrong with the locks alone is reported before the
+  border is, and an unmakeable border before one that has no room.
 - The same picture and options always give the same files.
 - A picture's size needn't be a multiple of the tile's. Tiles at the right and the bottom are cut
   short.
@@ -34,14 +42,16 @@ None.
 - The old converter is the one in legacy/, and it honors locks. It counts exact colors. A tie for the
   palette goes to the lower RGB number, and a tie in a tile to the earlier entry.
 - The new palette may have colors that the original doesn't. It may have fewer entries than
-  `--colors`, or one that no pixel shows. Locked colors come first in both palettes.
+  `--colors`, or one that no pixel shows. Both palettes start with any border, and then the locked
+  colors. A border that's also a locked color takes just one entry.
 - Each pixel shows the nearer of its tile's two colors. There's no dithering.
 - Edges aren't part of the total error. They're only softened with error that the new picture has
-  saved, so a picture that the display can already show comes back unchanged. The new picture's edges
-  may still add up to more than the old one's.
+  saved, so a picture that the display can already show, along with any border, comes back unchanged.
+  The new picture's edges may still add up to more than the old one's.
 - With `--edges 0` and at most 256 makeable colors, each tile has its best pair, and the search goes
-  on until no makeable color would lower the error, whether added or exchanged for an unlocked entry.
-  Otherwise it ends after a round of exchanges that lowers its score by 0.1% or less.
+  on until no makeable color would lower the error, whether added or exchanged for an entry that's
+  neither locked nor the border. Otherwise it ends after a round of exchanges that lowers its score by
+  0.1% or less.
 - No palette is refused for being large, and no tile for being tiny, though they may be slow.
 - A run replaces the eight files in its folder, and leaves any others alone. If it's cut short, some
   of the eight may be missing, but those that are there come from one run. Two runs take turns.
