@@ -16,13 +16,14 @@ typedef struct {
   size_t width, height;
   size_t tile_width, tile_height;
   size_t max_colors;
-  const uint32_t *reserved; /* different colors of the picture, and at most max_colors of them */
+  const uint32_t *reserved; /* different colors, which no pixel need have, and at most max_colors */
   size_t reserved_count;
 } OldconvJob;
 
 /* The caller provides the three arrays. */
 typedef struct {
-  uint32_t *palette; /* with room for max_colors, or for a color per pixel if that's less */
+  /* It needs room for max_colors, or for the reserved colors and one per pixel if that's less. */
+  uint32_t *palette;
   size_t palette_size;
   size_t (*pairs)[2]; /* two entries of the palette for each tile */
   bool *shows_second; /* which of its tile's two each pixel shows */

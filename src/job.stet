@@ -72,7 +72,7 @@ pub type Job {
   claim @tiling.width == @picture.width and @tiling.height == @picture.height
   claim @locked_colors.size <= @palette_size
 
-  // The old converter needs its reserved colors to be different colors of the picture.
+  // The old converter needs its reserved colors to be different from each other.
   claim @locked_colors.all_distinct(color => color)
   claim every color in @locked_colors { is_locked_color(color, @picture, @tiling, @locks) }
 

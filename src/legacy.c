@@ -32,7 +32,8 @@ static size_t tiles_along(int64_t length, int64_t tile_length) {
 static Screen legacy_convert(Tiling tiling, U32List pixels, int64_t palette_size, U32List reserved) {
   size_t tile_count =
       tiles_along(tiling.width, tiling.tile.width) * tiles_along(tiling.height, tiling.tile.height);
-  size_t palette_room = (size_t)palette_size < pixels.size ? (size_t)palette_size : pixels.size;
+  size_t most_colors = reserved.size + pixels.size;
+  size_t palette_room = (size_t)palette_size < most_colors ? (size_t)palette_size : most_colors;
 
   OldconvJob job = {
       .pixels = pixels.data,

@@ -22,7 +22,7 @@ pub port Legacy {
   // Takes the most frequent colors, for the palette and then for each tile.
   convert(tiling: Tiling, pixels: [Color], palette_size: Int, reserved: [Color]) readonly -> Screen
     require pixels.size == tiling.pixel_count()
-    require palette_size >= 1, reserved.size <= min(palette_size, pixels.size)
+    require palette_size >= 1, reserved.size <= palette_size
 }
 
 // The measure, as README.md gives it. This never runs. A proof can't read C, so it stands in for

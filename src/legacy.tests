@@ -46,6 +46,13 @@ test "locked colors come first, however rare they are" {
   expect screen.palette == "gbw".bytes.map(ink)
 }
 
+test "reserved colors that no pixel has can make the palette longer than the picture" {
+  job = sketch_job("rb", 1000)
+  reserved: List<Color> = List.filled_by(each(1, 2, 500), green => u32(green * 0x100))
+  screen = Legacy.convert(job.tiling, job.picture.pixels, job.palette_size, reserved)
+  expect screen.palette == reserved + "br".bytes.map(ink) and screen.picture() == job.picture
+}
+
 test "a tile takes the two entries that most of its pixels are nearest to" {
   // In the first tile, pink votes for red. Black and white tie, and white is the earlier entry.
   expect convert(sketch_job("rpwwrk kwwwrk", 3)).picture() == sketch("rrwwrk rwwwrk")
