@@ -1,4 +1,5 @@
-// What both converters are asked to do: a picture, the display's limits and the artist's locks.
+// What both converters are asked to do: a picture, the display's limits, and the artist's locks and
+// border.
 import ./gamut { Gamut }
 import ./legacy { has_measured_truly }
 import ./picture { Color, Picture }
@@ -61,6 +62,21 @@ pub BadLock is Shown {
   }
 }
 
+// Why the display can't have a border.
+pub type BadBorder = unmakeable_border(color: Color, nearest: Color) | no_room_for_border
+
+pub BadBorder is Shown {
+  fn text(self) -> LogLine {
+    match self {
+      :unmakeable_border(color, nearest) => {
+        (wanted, offered) = (Int(color).hex(6), Int(nearest).hex(6))
+        "--border {wanted} isn't makeable, and its nearest is {offered}"
+      }
+      :no_room_for_border => "the locked colors fill the palette, and leave no entry for --border"
+    }
+  }
+}
+
 pub type Job {
   pub readonly picture: Picture,
   pub readonly tiling: Tiling,
@@ -68,6 +84,7 @@ pub type Job {
   pub readonly gamut: Gamut,
   pub readonly locks: List<Lock>,
   pub readonly locked_colors: List<Color>,
+  pub readonly border: Color?,  // the color for entry 0, which the display paints its frame with
 }
   claim @tiling.width == @picture.width and @tiling.height == @picture.height
   claim @locked_colors.size <= @palette_size
@@ -84,6 +101,11 @@ pub type Job {
   }
   claim every number in 0..@tiling.tile_count() {
     if is_under(@locks, @tiling, number) { not has_three(colors_in(@picture, @tiling, number)) }
+  }
+
+  // **Rule 8.** The display can make the border, and the palette has room for it beside the locks.
+  claim if @border is some(color) {
+    @gamut.is_makeable(color) and (@locked_colors.has(color) or @locked_colors.size < @palette_size)
   }
 
 // One of the locks covers the tile that has this number.
@@ -125,13 +147,15 @@ pub fn Job.new(
   palette_size: PaletteSize,
   take locks: List<Lock>,
   take gamut: Gamut = :unlimited,
+  border: Color? = none,
 ) -> Job {
   claim if succeeds { result.picture == old picture and result.locks == old locks }
+  claim if succeeds { result.border == border }
   claim if succeeds {
     result.tiling.tile == tile and result.palette_size == palette_size and result.gamut == old gamut
   }
 
-  // A refusal's reason is true, so locks that the display can keep are accepted.
+  // A refusal's reason is true, so locks and a border that the display can keep are accepted.
   spec cut = Tiling { width: old picture.width, height: old picture.height, tile }
   claim (fails :outside(_, _)) == any lock in locks {
     lock.columns.last >= cut.columns() or lock.rows.last >= cut.rows()
@@ -152,6 +176,20 @@ pub fn Job.new(
   claim if fails :crowded_palette(count) {
     count > palette_size and any colors: Set<Color> {
       colors.size == count and every color in colors { is_locked_color(color, picture, cut, locks) }
+    }
+  }
+
+  claim if fails :unmakeable_border(color, nearest) {
+    border == color
+      and not gamut.is_makeable(color)
+      and if has_measured_truly() { gamut.is_nearest(nearest, color) }
+  }
+
+  claim if fails :no_room_for_border {
+    border is not none and any colors: Set<Color> {
+      colors.size == palette_size and every color in colors {
+        border != color and is_locked_color(color, picture, cut, locks)
+      }
     }
   }
 
@@ -196,7 +234,17 @@ pub fn Job.new(
   }
 
   if locked_colors.size > palette_size { fail BadLock.crowded_palette(locked_colors.size) }
-  Job { picture, tiling, palette_size, gamut, locks, locked_colors: locked_colors.keys() }
+  if border is some(color) {
+    if not gamut.can_make(color) {
+      fail BadBorder.unmakeable_border(color, gamut.nearest([color])[0])
+    }
+
+    if locked_colors.size == palette_size and not locked_colors.has(color) {
+      fail BadBorder.no_room_for_border
+    }
+  }
+
+  Job { picture, tiling, palette_size, gamut, locks, locked_colors: locked_colors.keys(), border }
 }
 
 fn is_covered(column: Int, row: Int, locks: [Lock]) -> Bool {

@@ -61,6 +61,7 @@ test "locks are refused just when the display can't keep them" (
         expect Set.of(tiles[(column, row)]).size == count
       }
       :crowded_palette(count) => expect count == colors.size and count > palette_size
+      BadBorder(_) => panic("no border was given")
     }
 
     return
@@ -69,6 +70,26 @@ test "locks are refused just when the display can't keep them" (
   expect locked.size == covered.size and locked.all(tile => Set.of(tile).size <= 2)
   expect job.locked_colors == colors.keys() and colors.size <= palette_size
   expect colors.all(color => model.nearest_makeable(gamut, color) == color)
+}
+
+test "a border has to be makeable" {
+  gamut = Gamut.listed("krw".bytes.map(ink))
+  expect sketch_job("kp", 2, [], gamut, ink('w')).border == ink('w')
+  expect sketch_job("kp", 2, [], gamut, ink('p')) fails :unmakeable_border(0xff2020, 0xff0000)
+}
+
+test "a border needs an entry of its own, unless it's a locked color" {
+  locks = [lock_at(0, 0)]
+  expect sketch_job("kwr", 2, locks, border: ink(each('r', 'g'))) fails :no_room_for_border
+  expect sketch_job("kwr", 2, locks, border: ink('w')).border == ink('w')
+  expect sketch_job("kwr", 3, locks, border: ink('g')).border == ink('g')
+}
+
+test "a bad lock is reported first, then an unmakeable border, and then a lack of room" {
+  gamut = Gamut.listed("krw".bytes.map(ink))
+  locks = [lock_at(0, 0), lock_at(1, 0)]
+  expect sketch_job("kwr", 2, locks, gamut, ink('p')) fails :crowded_palette(3)
+  expect sketch_job("kwk", 2, locks, gamut, ink('p')) fails :unmakeable_border(_, _)
 }
 
 test "a lock is read as a column and a row, or ranges of them" {

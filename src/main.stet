@@ -9,7 +9,7 @@ import ./color_list { BadList }
 import ./comparison { Comparison }
 import ./draft { EdgeWeight }
 import ./gamut { Gamut }
-import ./job { BadLock, Job, Lock, PaletteSize }
+import ./job { BadBorder, BadLock, Job, Lock, PaletteSize }
 import ./ppm
 import ./report { Output }
 import ./tiling { TileSize }
@@ -168,6 +168,7 @@ fn main() -> u8 {
       ppm.Damage(damage) => io.report(1, "two-colors: {options.picture}: {damage.message}")
       BadList(reason) => io.report(1, "two-colors: {reason}")
       BadLock(reason) => io.report(1, "two-colors: {reason}")
+      BadBorder(reason) => io.report(1, "two-colors: {reason}")
       WouldOverwrite(clash) => io.report(
         2,
         "two-colors: the {clash.input} is {clash.name} in OUT, and would be overwritten",

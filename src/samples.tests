@@ -33,8 +33,9 @@ pub fn sketch_job(
   palette_size: PaletteSize,
   locks: [Lock] = [],
   gamut: Gamut = :unlimited,
+  border: Color? = none,
 ) -> Job {
-  Job(sketch(letters), TileSize { width: 2, height: 2 }, palette_size, locks, gamut)
+  Job(sketch(letters), TileSize { width: 2, height: 2 }, palette_size, locks, gamut, border)
 }
 
 // Where a job's colors are drawn from. The narrow ranges make near colors and ties common.
