@@ -251,6 +251,20 @@ fn is_covered(column: Int, row: Int, locks: [Lock]) -> Bool {
   locks.any(lock => lock.columns.has(column) and lock.rows.has(row))
 }
 
+// The colors that a palette has to start with: any border, and then the other locked colors.
+pub fn Job.reserved_colors(self) -> List<Color> {
+  claim if @border is none { result == @locked_colors }
+  claim if @border is some(border) { result.first() == border }
+  claim every color: Color {
+    result.has(color) == (@border == color or @locked_colors.has(color))
+  }
+
+  claim result.all_distinct(color => color) and result.size <= @palette_size
+
+  border = @border else return @locked_colors
+  [border] + @locked_colors.filter(color => color != border)
+}
+
 // Returns whether a pixel is in a locked tile.
 pub fn Job.is_locked(self, position: Size) -> Bool {
   claim result == is_under(@locks, @tiling, @tiling.tile_of(position))

@@ -72,11 +72,11 @@ pub fn convert(job: Job) -> Screen {
     screen == result
       and tiling == job.tiling
       and palette_size == job.palette_size
-      and reserved == job.locked_colors
+      and reserved == job.reserved_colors()
       and (job.gamut is not :unlimited or pixels == job.picture.pixels)
       and if has_measured_truly() { job.gamut.are_nearest(pixels, job.picture.pixels) }
   }
 
   pixels = job.gamut.nearest(job.picture.pixels)
-  Legacy.convert(job.tiling, pixels, job.palette_size, job.locked_colors)
+  Legacy.convert(job.tiling, pixels, job.palette_size, job.reserved_colors())
 }

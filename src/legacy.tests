@@ -46,6 +46,13 @@ test "locked colors come first, however rare they are" {
   expect screen.palette == "gbw".bytes.map(ink)
 }
 
+test "the border comes before the locked colors, and is never taken twice" {
+  // These borders are a color of no pixel, the most frequent color, and a locked one.
+  palette = each("kgbw", "wgbr", "bgwr").bytes.map(ink)
+  job = sketch_job("wwwrg wwwrb", 4, [lock_at(2, 0)], border: palette[0])
+  expect convert(job).palette == palette
+}
+
 test "reserved colors that no pixel has can make the palette longer than the picture" {
   job = sketch_job("rb", 1000)
   reserved: List<Color> = List.filled_by(each(1, 2, 500), green => u32(green * 0x100))
@@ -59,12 +66,12 @@ test "a tile takes the two entries that most of its pixels are nearest to" {
 }
 
 test "the old converter obeys every job" (recipe: Recipe) {
-  job = recipe.job()
+  job = each(recipe.job(), recipe.with_border(recipe.job()))
   expect convert(job).obeys(job)
 }
 
 test "the old converter matches the model" (recipe: Recipe) {
-  job = recipe.job()
+  job = each(recipe.job(), recipe.with_border(recipe.job()))
   screen = convert(job)
   expect screen.palette == model.old_palette(job)
 
@@ -78,8 +85,9 @@ test "on a limited display, it converts each pixel's nearest as it would any pic
   recipe: Recipe,
   board: Board,
 ) {
-  job = recipe.job(board)
+  job = each(recipe.job(board), recipe.with_border(recipe.job(board)))
   pixels = job.picture.pixels.map(color => model.nearest_makeable(job.gamut, color))
-  rounded = Job(Picture { ..job.picture, pixels }, job.tiling.tile, job.palette_size, job.locks)
+  picture = Picture { ..job.picture, pixels }
+  rounded = Job(picture, job.tiling.tile, job.palette_size, job.locks, border: job.border)
   expect convert(job) == convert(rounded) and convert(job).obeys(job)
 }

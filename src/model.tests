@@ -60,12 +60,15 @@ pub fn least_error(job: Job, palette: [Color]) -> Int {
   sum
 }
 
-// Returns the old converter's palette: the locked colors, and then the most frequent others.
+// Returns the old converter's palette: any border, the locked colors, and then the most frequent
+// others, with none twice.
 pub fn old_palette(job: Job) -> List<Color> {
   pixels = job.picture.pixels
-  others = Set.of(pixels).keys().filter(color => not job.locked_colors.has(color))
-  ranked = others.sorted_by(color => (-pixels.count(pixel => pixel == color), color))
-  copy (job.locked_colors + ranked).first_items(job.palette_size)
+  ranked = Set.of(pixels).keys().sorted_by(color => (-pixels.count(pixel => pixel == color), color))
+  var palette = List<Color>()
+  if job.border is some(border) { palette.push(border) }
+  for color in job.locked_colors + ranked { palette.push_unique(color) }
+  copy palette.first_items(job.palette_size)
 }
 
 // Returns the earliest of the options that are nearest to a color.

@@ -123,3 +123,17 @@ fn Recipe.paint(self, board: Board?, fits_everywhere: Bool) -> Job {
   picture = Picture { width: @width, height: @height, pixels }
   Job(picture, TileSize { width: @tile_width, height: @tile_height }, @palette_size, locks, gamut)
 }
+
+// Gives a job a border that its display can have. It's as often from the picture as not.
+pub fn Recipe.with_border(self, job: Job) -> Job {
+  var rng = random.new(~@seed)
+  pixels = job.picture.pixels
+  drawn = [pixels[rng.below(pixels.size)], @shades.fit(u32(rng.below(0x1000000)))]
+  border = if job.locked_colors.size == job.palette_size {
+    job.locked_colors[rng.below(job.palette_size)]
+  } else {
+    model.nearest_makeable(job.gamut, drawn[rng.below(2)])
+  }
+
+  Job(job.picture, job.tiling.tile, job.palette_size, job.locks, job.gamut, border)
+}
