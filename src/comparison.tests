@@ -5,9 +5,10 @@ import ./model
 import ./samples { Board, Recipe, sketch_job }
 
 test "both pictures keep every rule" (recipe: Recipe, board: Board, edge_weight: EdgeWeight) {
-  job = each(recipe.job(), recipe.job(board))
+  job = recipe.each_job(board)
   comparison = Comparison(job, edge_weight)
   originals = model.tiles(job, job.picture.pixels)
+  reserved = model.reserved(job)
 
   // The old converter only sees each pixel's nearest makeable color.
   rounded = job.picture.pixels.map(color => model.nearest_makeable(job.gamut, color))
@@ -15,7 +16,7 @@ test "both pictures keep every rule" (recipe: Recipe, board: Board, edge_weight:
   for (conversion, seen) in given {
     shown = conversion.screen.picture().pixels
     expect conversion.screen.palette.size <= job.palette_size
-    expect conversion.screen.palette.first_items(job.locked_colors.size) == job.locked_colors
+    expect conversion.screen.palette.first_items(reserved.size) == reserved
     for color in conversion.screen.palette {
       expect model.nearest_makeable(job.gamut, color) == color
       expect job.gamut is :unlimited
@@ -47,6 +48,19 @@ test "a picture that the display can already show comes back unchanged" (
   edge_weight: EdgeWeight,
 ) {
   job = each(recipe.fitting_job(), recipe.fitting_job(board))
+  comparison = Comparison(job, edge_weight)
+  expect comparison.baseline.screen.picture() == job.picture
+  expect comparison.improved.screen.picture() == job.picture
+}
+
+test "so does one that the display can show beside its border" (
+  recipe: Recipe,
+  board: Board,
+  edge_weight: EdgeWeight,
+) {
+  job = recipe.with_border(each(recipe.fitting_job(), recipe.fitting_job(board)))
+  colors = Set.of(job.picture.pixels + model.reserved(job))
+  if colors.size > job.palette_size { return }
   comparison = Comparison(job, edge_weight)
   expect comparison.baseline.screen.picture() == job.picture
   expect comparison.improved.screen.picture() == job.picture

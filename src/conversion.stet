@@ -31,7 +31,9 @@ pub fn Conversion.measure(job: Job, take screen: Screen) -> Conversion {
   Conversion { screen, errors, added_edges }
 }
 
-fn reject_screen() -> never { panic("a converter broke a lock or the display's limits") }
+fn reject_screen() -> never {
+  panic("a converter broke a lock, the border or the display's limits")
+}
 
 pub fn Conversion.total_error(self) -> Int {
   claim result == @errors.sum()

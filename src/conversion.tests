@@ -16,3 +16,10 @@ test "a screen that changes a locked tile is never accepted" {
   sim.allow_panics(1)
   expect tasks.isolated(() => Conversion.measure(job, careless)) fails tasks.StopReport { .. }
 }
+
+test "a screen that has the border at another entry is never accepted" {
+  job = sketch_job("kkw", 2, border: 0xffffff)
+  careless = legacy.convert(sketch_job("kkw", 2))
+  sim.allow_panics(1)
+  expect tasks.isolated(() => Conversion.measure(job, careless)) fails tasks.StopReport { .. }
+}

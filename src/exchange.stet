@@ -34,8 +34,9 @@ pub fn best_exchange(job: Job, canvas: Canvas, pairing: Pairing, newcomer: Swatc
   best
 }
 
-// A locked color has to stay, and the palette can only grow to the display's limit.
+// The border and locked colors have to stay, and the palette can only grow to the display's limit.
 pub fn is_open(job: Job, palette: Palette, entry: Size) -> Bool {
+  if entry == 0 and job.border is not none { return false }
   match palette.get(entry) {
     some(swatch) => not job.locked_colors.has(swatch.color)
     none => palette.size < job.palette_size

@@ -60,14 +60,20 @@ pub fn least_error(job: Job, palette: [Color]) -> Int {
   sum
 }
 
-// Returns the old converter's palette: any border, the locked colors, and then the most frequent
-// others, with none twice.
+// Returns what both palettes start with: any border, and then the locked colors, with none twice.
+pub fn reserved(job: Job) -> List<Color> {
+  var colors = List<Color>()
+  if job.border is some(border) { colors.push(border) }
+  for color in job.locked_colors { colors.push_unique(color) }
+  colors
+}
+
+// Returns the old converter's palette: those, and then the most frequent others.
 pub fn old_palette(job: Job) -> List<Color> {
   pixels = job.picture.pixels
   ranked = Set.of(pixels).keys().sorted_by(color => (-pixels.count(pixel => pixel == color), color))
-  var palette = List<Color>()
-  if job.border is some(border) { palette.push(border) }
-  for color in job.locked_colors + ranked { palette.push_unique(color) }
+  var palette = reserved(job)
+  for color in ranked { palette.push_unique(color) }
   copy palette.first_items(job.palette_size)
 }
 

@@ -137,3 +137,9 @@ pub fn Recipe.with_border(self, job: Job) -> Job {
 
   Job(job.picture, job.tiling.tile, job.palette_size, job.locks, job.gamut, border)
 }
+
+// Each kind of job: on a display that makes any color or only some, with no border or with one.
+pub fn Recipe.each_job(self, board: Board) -> Job {
+  job = each(@job(), @job(board))
+  each(job, @with_border(job))
+}

@@ -107,17 +107,19 @@ pub spec fn Screen.keeps_locks(self, job: Job) -> Bool {
   }
 }
 
-// Returns whether the screen has the job's shape, a palette that the display can hold, and the
-// original color in every locked pixel.
+// Returns whether the screen has the job's shape, a palette that the display can hold, any border
+// at entry 0, and the original color in every locked pixel.
 pub fn Screen.obeys(self, job: Job) -> Bool {
   claim result
     == (@tiling == job.tiling
       and @palette.size <= job.palette_size
       and job.gamut.is_allowed(@palette)
+      and (job.border is none or @palette.first() == job.border)
       and @keeps_locks(job))
 
   if @tiling != job.tiling or @palette.size > job.palette_size { return false }
   if not job.gamut.allows(@palette) { return false }
+  if job.border is some(border) and @palette.first() != border { return false }
   shown = @picture().pixels
   every position, original in job.picture.pixels {
     shown[position] == original or not job.is_locked(position)

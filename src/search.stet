@@ -23,10 +23,12 @@ fn is_last_round(job: Job, edge_weight: EdgeWeight, before: Int, after: Int) -> 
   before - after <= if is_exhaustive { 0 } else { before / least_gain }
 }
 
-// The palette fits the display, and has each of an earlier one's locked colors at the same entry.
+// The palette fits the display, and has an earlier one's border and locked colors at the same
+// entries.
 pub spec fn keeps_limits(palette: [Color], earlier: [Color], job: Job) -> Bool {
   earlier.size <= palette.size <= job.palette_size and every entry, color in earlier {
-    palette[entry] == color or not job.locked_colors.has(color)
+    is_border = entry == 0 and job.border is not none
+    palette[entry] == color or not (is_border or job.locked_colors.has(color))
   }
 }
 
@@ -38,6 +40,9 @@ pub fn improve(job: Job, baseline: Conversion, edge_weight: EdgeWeight) -> Scree
 
   // **Rule 7.** The display can make every entry.
   claim job.gamut.is_allowed(result.palette)
+
+  // **Rule 8.** Entry 0 is the border.
+  claim if job.border is some(border) { result.palette.first() == border }
 
   // **Rule 3.** Every locked pixel is exact.
   claim if has_measured_truly() { result.keeps_locks(job) }

@@ -20,6 +20,19 @@ test "a locked color isn't blended with its neighbor" {
   expect improved(sketch_job("rrppb rrppb", 2, [lock_at(1, 0)])) == sketch("ppppb ppppb")
 }
 
+test "the border stays, though no pixel shows it and its entry is needed" {
+  job = sketch_job("rrppb rrppb", 2, border: 0x00ff00)
+  screen = improve(job, Conversion.measure(job, legacy.convert(job)), 0)
+  expect screen.palette == [0x00ff00, 0xcc0d40] and screen.entries().all(entry => entry == 1)
+}
+
+test "tiles use the border without moving it, and the other entries make way" {
+  // The old converter's second entry is red, which the border can stand in for.
+  job = sketch_job("rrrpb rrrpb", 2, border: 0xff2020)
+  expect legacy.convert(job).picture() == sketch("rrrpp rrrpp")
+  expect improved(job) == sketch("ppppb ppppb")
+}
+
 test "a spare entry takes a blend for a tile that has three colors" {
   expect improved(sketch_job("rp bb", 4)).pixels == [0xff1010, 0xff1010, 0x0000ff, 0x0000ff]
 }
@@ -50,7 +63,9 @@ fn expect_no_better_neighbor(job: Job) {
   expect error == model.least_error(job, palette)
   for color in model.makeable(job.gamut) {
     if palette.size < job.palette_size { expect model.least_error(job, palette + [color]) >= error }
-    for leaving in palette.filter(entry => not job.locked_colors.has(entry)) {
+    for leaving in palette.filter(
+      entry => job.border != entry and not job.locked_colors.has(entry)
+    ) {
       expect model.least_error(job, palette.filter(entry => entry != leaving) + [color]) >= error
     }
   }
@@ -58,7 +73,8 @@ fn expect_no_better_neighbor(job: Job) {
 
 test "with a list, no one change lowers the error" (recipe: Recipe, seed: u32) {
   small = Recipe { ..recipe, palette_size: 2 + recipe.palette_size % 5 }
-  expect_no_better_neighbor(small.job(Board.with_list(seed, 12)))
+  job = small.job(Board.with_list(seed, 12))
+  expect_no_better_neighbor(each(job, small.with_border(job)))
 }
 
 test "with up to 256 colors from bits, no one change lowers the error" (recipe: Recipe) {
@@ -69,7 +85,8 @@ test "with up to 256 colors from bits, no one change lowers the error" (recipe: 
   }
 
   bits = each(Bits { red: 1, green: 2, blue: 1 }, Bits { red: 3, green: 3, blue: 2 })
-  expect_no_better_neighbor(small.job(Board.with_bits(bits)))
+  job = small.job(Board.with_bits(bits))
+  expect_no_better_neighbor(each(job, small.with_border(job)))
 }
 
 test "it goes on however small the gains are" (blues: [u8; 12]) {
