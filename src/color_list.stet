@@ -1,5 +1,5 @@
 // Reads the file that lists a display's colors.
-import ./picture { Color }
+import ./picture { Color, parse_color }
 
 const max_words = 256
 
@@ -31,9 +31,4 @@ pub fn decode(bytes: [u8]) -> ColorList {
 
   count = colors.size
   ColorList.of(colors) else fail BadList.bad_count(count)
-}
-
-fn parse_color(word: [u8]) -> Color? {
-  if word.size != 6 { return none }
-  Color.of(try word.parse_digits(16))
 }

@@ -2,7 +2,7 @@
 // border.
 import ./gamut { Gamut }
 import ./legacy { has_measured_truly }
-import ./picture { Color, Picture }
+import ./picture { Color, Picture, parse_color }
 import ./tiling { TileSize, Tiling }
 
 pub type PaletteSize = Int where it >= 2, "must be at least 2"
@@ -62,6 +62,19 @@ pub BadLock is Shown {
   }
 }
 
+// The color of the frame around the picture, as the artist gives it.
+pub data Border { color: Color }
+
+pub Border is Shown {
+  fn text(self) -> Text { Int(@color).hex(6) }
+}
+
+pub Border is FromText {
+  misfit = "must be six hex digits, such as 000000 or FFaa00"
+
+  fn read(text: Str) -> Border? { Border { color: try parse_color(text) } }
+}
+
 // Why the display can't have a border.
 pub type BadBorder = unmakeable_border(color: Color, nearest: Color) | no_room_for_border
 
@@ -84,7 +97,7 @@ pub type Job {
   pub readonly gamut: Gamut,
   pub readonly locks: List<Lock>,
   pub readonly locked_colors: List<Color>,
-  pub readonly border: Color?,  // the color for entry 0, which the display paints its frame with
+  pub readonly border: Color?,  // entry 0, which the display paints its frame with
 }
   claim @tiling.width == @picture.width and @tiling.height == @picture.height
   claim @locked_colors.size <= @palette_size

@@ -100,3 +100,14 @@ test "a lock is read as a column and a row, or ranges of them" {
 }
 
 test "a lock reads back as it's shown" (lock: Lock) { expect Lock.read("{lock}") == lock }
+
+test "a border is read as six hex digits, in either case" {
+  expect Border.read("FFaa09") == Border { color: 0xffaa09 }
+  expect Border.read(each("", "fff", "0000000", "00000g", "#00000", "#000000")) is none
+  expect Border.read(each("0x0000", "+00000", "-00000", " 00000", "00000 ", "00_000", "0000é"))
+    is none
+}
+
+test "a border reads back as it's shown" (border: Border) {
+  expect Border.read("{border}") == border
+}

@@ -1,5 +1,5 @@
 // two-colors PICTURE OUT [--colors N] [--tile WxH] [--edges PERCENT] [--lock COLUMN,ROW]...
-//   [--bits R,G,B | --color-list FILE]
+//   [--bits R,G,B | --color-list FILE] [--border RRGGBB]
 //
 // Reads a picture, converts it in the old way and the new, and saves the results in the folder OUT.
 import cli
@@ -9,7 +9,7 @@ import ./color_list { BadList }
 import ./comparison { Comparison }
 import ./draft { EdgeWeight }
 import ./gamut { Gamut }
-import ./job { BadBorder, BadLock, Job, Lock, PaletteSize }
+import ./job { BadBorder, BadLock, Border, Job, Lock, PaletteSize }
 import ./ppm
 import ./report { Output }
 import ./tiling { TileSize }
@@ -24,6 +24,7 @@ data Options {
   locks: List<Lock>,  // keep a tile's exact colors, as in 3,0, or several tiles', as in 0-9,2-3
   bits: Bits?,  // the display only has this many bits for red, green and blue, as in 3,3,2
   color_list: cli.File?,  // the display only has the colors in this file, each as six hex digits
+  border: Border?,  // put this color at entry 0 of both palettes, for the frame around the picture
 } where bits is none or color_list is none, "--bits and --color-list can't both be given"
 
 Options is cli.Cli {
@@ -34,7 +35,8 @@ Options is cli.Cli {
   edges as "--edges PERCENT",
   locks as "--lock COLUMN,ROW",
   bits as "--bits R,G,B",
-  color_list as "--color-list FILE"
+  color_list as "--color-list FILE",
+  border as "--border RRGGBB"
 }
 
 // Only `save` changes files, and only `run` calls it.
@@ -123,6 +125,7 @@ spec fn is_asked_for(job: Job, options: Options) -> Bool {
   job.tiling.tile == options.tile
     and job.palette_size == options.colors
     and job.locks == options.locks
+    and job.border == options.border?.color
     and is_given(job.gamut, options)
     and any io.read(path, _) returned bytes {
       path == options.picture.path() and ppm.decode(bytes) returned job.picture
@@ -130,8 +133,8 @@ spec fn is_asked_for(job: Job, options: Options) -> Bool {
 }
 
 fn run(options: Options) {
-  // **Rules 3 and 5.** The files are those of one comparison, of the job that was asked for. A
-  // refused lock leaves no job, so then nothing is written.
+  // **Rules 3, 5 and 8.** The files are those of one comparison, of the job that was asked for. A
+  // refused lock or border leaves no job, so then nothing is written.
   claim before save(outputs, folder, original, list) {
     folder == options.out.path()
       and original == options.picture.path()
@@ -154,7 +157,8 @@ fn run(options: Options) {
   claim if succeeds { Console.print called }
 
   picture = ppm.decode(io.read(options.picture.path()))
-  job = Job(picture, options.tile, options.colors, options.locks, read_gamut(options))
+  gamut = read_gamut(options)
+  job = Job(picture, options.tile, options.colors, options.locks, gamut, options.border?.color)
   comparison = Comparison(job, options.edges)
   outputs = report.outputs(comparison)
   save(outputs, options.out.path(), options.picture.path(), options.color_list?.path())

@@ -7,6 +7,14 @@ import ./samples { Board, Recipe }
 // Black, black and white are followed by red, which is rare, and then by two shades of gray.
 const stripes = "P3 6 1 255  0 0 0  0 0 0  255 255 255  255 0 0  100 100 100  120 120 120\n"
 
+const grays = "P3 6 1 255  0 0 0  100 100 100  255 255 255  255 255 255  10 10 10  90 90 90"
+
+const blues_and_yellows = """
+  P3 6 2 255
+  10 20 160  20 10 175  15 90 165  250 240 90  240 160 10  255 175 0
+  5 5 170  0 80 180  10 85 160  245 250 80  250 245 95  255 255 250
+  """
+
 const output_names: List<Text> = ["old", "new"].flat_map(prefix => {
   [".txt", ".ppm", "-errors.txt", "-errors.ppm"].map(ending => "{prefix}{ending}")
 })
@@ -46,7 +54,8 @@ fn command_for(job: Job, edge_weight: EdgeWeight, folder: Str) -> Text {
     }
   }
 
-  "job.ppm {folder} {options}{locks}{display}"
+  border = job.border.map(color => " --border {Int(color).hex(6)}") else ""
+  "job.ppm {folder} {options}{locks}{display}{border}"
 }
 
 fn saved(name: Str) -> List<u8> {
@@ -69,6 +78,7 @@ fn check_files(prefix: Str, job: Job) -> List<Color> {
   text = saved("{prefix}.txt")
   lines = text.lines()
   palette = read_numbers(lines[0].strip_prefix("palette ") else panic("no palette"), 16)
+  if job.border is some(border) { expect palette[0] == border }
   is_limited = job.gamut is not :unlimited
   if is_limited {
     codes = read_numbers(lines[1].strip_prefix("codes ") else panic("no codes"), 10)
@@ -107,7 +117,7 @@ test "the files and the totals keep every rule" (
   edge_weight: EdgeWeight,
 ) with scenarios {
   with_tool(() => {
-    job = each(recipe.job(), recipe.job(board))
+    job = recipe.each_job(board)
     outcome = run_command(command_for(job, edge_weight, "out"))
     (baseline, improved) = (check_files("out/old", job), check_files("out/new", job))
     expect model.total_error(job, improved) <= model.total_error(job, baseline)
@@ -122,7 +132,7 @@ test "the same picture and options give the same files, whatever the folder held
   edge_weight: EdgeWeight,
 ) with scenarios {
   with_tool(() => {
-    job = each(recipe.job(), recipe.job(board))
+    job = recipe.each_job(board)
     first = run_command(command_for(job, edge_weight, "first"))
     expect run_command("in.ppm second").exit_code == 0
     write_file("second/notes.txt", "mine")
@@ -201,14 +211,7 @@ fn printed(old_error: Str, old_edges: Str, new_error: Str, new_edges: Str) -> Co
 
 test "with --bits, both pictures are measured against the true original" with scenarios {
   with_tool(() => {
-    write_file(
-      "in.ppm",
-      """
-        P3 6 2 255
-        10 20 160  20 10 175  15 90 165  250 240 90  240 160 10  255 175 0
-        5 5 170  0 80 180  10 85 160  245 250 80  250 245 95  255 255 250
-        """,
-    )
+    write_file("in.ppm", blues_and_yellows)
     expect run_command("in.ppm out --bits 2,2,2 --colors 3 --tile 3x2 --edges 0")
       == printed("189,575", "78,775", "150,475", "35,425")
   })
@@ -225,10 +228,7 @@ test "a pixel halfway between two levels goes to the lower" with scenarios {
 
 test "with a list, the new picture takes a color that's no pixel's nearest" with scenarios {
   with_tool(() => {
-    write_file(
-      "in.ppm",
-      "P3 6 1 255  0 0 0  100 100 100  255 255 255  255 255 255  10 10 10  90 90 90",
-    )
+    write_file("in.ppm", grays)
     write_file(
       "grays.hex",
       "; the gray board\r\n000000 646464\r\n000000 ; black again\r\n323232\tFFffFF",
@@ -299,6 +299,88 @@ test "the color list is never overwritten" with scenarios {
       == refusal(2, "the color list is {name} in OUT, and would be overwritten")
     expect read_file("out/{name}") == "000000 ffffff\n"
     expect output_names.all(other => other == name or read_file("out/{other}") is none)
+  })
+}
+
+test "the border takes an entry, and adds nothing to the errors" with scenarios {
+  with_tool(() => {
+    write_file("in.ppm", "P3 4 1 255  90 90 90  100 100 100  100 100 100  110 110 110")
+    expect run_command("in.ppm out --border 000000 --colors 2")
+      == printed("1,800", "0", "1,800", "0")
+    expect read_file("out/{each("old", "new")}.txt") == "palette 000000 646464\n1 1 1 1\n"
+  })
+}
+
+test "a border that the picture has is listed once" with scenarios {
+  with_tool(() => {
+    write_file("in.ppm", "P3 6 1 255  255 0 0  255 0 0  0 0 255  0 0 255  255 170 0  255 0 0")
+    expect run_command("in.ppm out --border FFaa00 --colors 3 --tile 2x1")
+      == printed("0", "0", "0", "0")
+    expect read_file("out/{each("old", "new")}.txt")
+      == "palette ffaa00 ff0000 0000ff\n1 1 2 2 0 1\n"
+  })
+}
+
+test "a border can give the palette more entries than the picture has pixels" with scenarios {
+  with_tool(() => {
+    write_file("in.ppm", "P3 2 1 255  255 0 0  0 0 255")
+    expect run_command("in.ppm out --border 00ff00") == printed("0", "0", "0", "0")
+    expect read_file("out/{each("old", "new")}.txt") == "palette 00ff00 0000ff ff0000\n2 1\n"
+  })
+}
+
+test "a tile may show the border, which doesn't move toward its pixels" with scenarios {
+  with_tool(() => {
+    write_file("in.ppm", "P3 4 1 255  10 10 10  200 200 200  200 200 200  200 200 200")
+    expect run_command("in.ppm out --border 000000 --colors 2") == printed("900", "0", "900", "0")
+    expect read_file("out/{each("old", "new")}.txt") == "palette 000000 c8c8c8\n0 1 1 1\n"
+  })
+}
+
+test "with --bits, the border's code comes first" with scenarios {
+  with_tool(() => {
+    write_file("in.ppm", blues_and_yellows)
+    expect run_command("in.ppm out --border ffffff --bits 2,2,2 --colors 3 --tile 3x2 --edges 0")
+      == printed("694,475", "78,775", "170,875", "78,775")
+    lines = saved("out/{each("old", "new")}.txt").lines().map(line => line.utf8_lossy())
+    expect lines[0].starts_with("palette ffffff ") and lines[1].starts_with("codes 63 ")
+  })
+}
+
+test "with a list, the rest of the palette is chosen around the border" with scenarios {
+  with_tool(() => {
+    write_file("in.ppm", grays)
+    write_file("board.hex", "000000 646464 323232 ffffff ff0000\n")
+    options = "--border ff0000 --color-list board.hex --colors 3 --tile 2x1 --edges 0"
+    expect run_command("in.ppm out {options}") == printed("434,250", "0", "73,800", "162,000")
+    expect read_file("out/old.txt") == "palette ff0000 000000 646464\ncodes 4 0 1\n1 2 2 2 1 2\n"
+    expect read_file("out/new.txt") == "palette ff0000 ffffff 323232\ncodes 4 3 2\n2 2 1 1 2 2\n"
+  })
+}
+
+test "a border that's a locked color needs no entry of its own" with scenarios {
+  with_tool(() => {
+    expect run_command("in.ppm out --colors 2 --tile 2x1 --lock 1,0 --border ff0000").exit_code == 0
+    expect read_file("out/{each("old", "new")}.txt") == "palette ff0000 ffffff\n0 0 1 0 0 0\n"
+  })
+}
+
+test "a border that's wrong or can't be had is refused, and nothing is written" with scenarios {
+  with_tool(() => {
+    for value in ["fff", "fffffff", "ffffgg", "black"] {
+      outcome = run_command("in.ppm out --border {value}")
+      expect outcome.exit_code == 2 and outcome.stdout == "" and outcome.stderr.contains("--border")
+    }
+
+    write_file("board.hex", "000000 ffffff\n")
+    expect run_command("in.ppm out --border 221c51 --bits 2,2,2")
+      == refusal(1, "--border 221c51 isn't makeable, and its nearest is 000055")
+    expect run_command("in.ppm out --border 221c51 --color-list board.hex")
+      == refusal(1, "--border 221c51 isn't makeable, and its nearest is 000000")
+    expect run_command("in.ppm out --colors 2 --tile 2x1 --lock 1,0 --border 000000")
+      == refusal(1, "the locked colors fill the palette, and leave no entry for --border")
+    expect output_names.all(name => read_file("out/{name}") is none)
+    expect run_command("--help").stdout.contains("--border RRGGBB")
   })
 }
 

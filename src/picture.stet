@@ -14,6 +14,12 @@ pub fn channels(color: Color) -> [u8; 3] {
   [u8(color / 0x10000), u8(color / 0x100 % 0x100), u8(color % 0x100)]
 }
 
+// Reads six hex digits, in either case.
+pub fn parse_color(word: [u8]) -> Color? {
+  if word.size != 6 { return none }
+  Color.of(try word.parse_digits(16))
+}
+
 // A width or a height, in pixels. The bound keeps a count of pixels within an Int.
 pub type Length = Int where 1 <= it <= 0x7fffffff
 
