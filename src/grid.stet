@@ -69,7 +69,7 @@ fn row(numbers: [Int], digits: Int) -> Text {
 }
 
 // The colors that a grid's first line lists after the word "palette".
-spec fn palette_in(text: [u8]) -> [Int?] {
+pub spec fn palette_in(text: [u8]) -> [Int?] {
   listed = words(text.parts('\n')[0])
   if listed.size == 0 or listed[0] != "palette" { return [] }
   listed[1..].map(word => color_named(word))

@@ -54,6 +54,12 @@ pub fn outputs(comparison: Comparison) -> List<Output> {
   claim describe(result[..4], "old", comparison.baseline, comparison.job.gamut)
   claim describe(result[4..], "new", comparison.improved, comparison.job.gamut)
 
+  // **Rule 8,** as the display reads it. The frame has the border's color with either grid.
+  claim if comparison.job.border is some(border) {
+    grid.palette_in(result[0].contents).first() == some(some(Int(border)))
+      and grid.palette_in(result[4].contents).first() == some(some(Int(border)))
+  }
+
   gamut = comparison.job.gamut
   files_for("old", comparison.baseline, gamut) + files_for("new", comparison.improved, gamut)
 }
