@@ -1,5 +1,6 @@
 #!/usr/bin/env python3
 # Runs the built program, $PROGRAM, on full-size pictures, and checks the rules from its files alone.
+import hashlib
 import itertools
 import os
 import random
@@ -35,10 +36,11 @@ def with_list(colors):
     return "--color-list=list.hex", colors
 
 
-def check(picture, colors=16, tile=(8, 8), edges=50, locked=(), display=None):
+def check(picture, colors=16, tile=(8, 8), edges=50, locked=(), display=None, border=None):
     """Returns the total error and the tile edges that were printed, under "old" and "new"."""
     command = [os.environ["PROGRAM"], str(picture), "out", f"--colors={colors}", f"--edges={edges}"]
     command += [f"--tile={tile[0]}x{tile[1]}"] + [f"--lock={x},{y}" for x, y in locked]
+    command += [f"--border={border}"] if border else []
     option, makeable = display or (None, None)
     started = time.monotonic()
     printed = subprocess.check_output(command + ([option] if display else []), text=True)
@@ -51,6 +53,7 @@ def check(picture, colors=16, tile=(8, 8), edges=50, locked=(), display=None):
     for name in ["old", "new"]:
         header, *rows = Path(f"out/{name}.txt").read_text().splitlines()
         palette = [tuple(bytes.fromhex(word)) for word in header.split()[1:]]
+        assert not border or header.split()[1] == border
         if display:
             assert rows.pop(0) == " ".join(["codes"] + [str(makeable.index(c)) for c in palette])
             assert len(set(palette)) == len(palette)
@@ -85,6 +88,11 @@ assert softened["new"][1] < plain["new"][1], (softened, plain)
 # Without --bits or --color-list, the totals are what they were before those options.
 assert softened == {"old": (149_517_225, 20_836_425), "new": (69_694_671, 12_299_819)}
 
+# Without --border, so is every byte of the files.
+written = b"".join(file.read_bytes() for file in sorted(Path("out").iterdir()))
+digest = "60e60494daddef5e03ab3bb944bc8c55bbdcc7cbb6d5eee0fd9bb2bef67ab7cb"
+assert hashlib.sha256(written).hexdigest() == digest
+
 # Another process, with its memory laid out anew, writes the same bytes.
 os.rename("out", "earlier")
 assert check(harbor, locked=badge) == softened
@@ -94,6 +102,12 @@ for file in Path("earlier").iterdir():
 # What the display can already show comes back as it was.
 os.rename("out/new.ppm", "fitted.ppm")
 assert check("fitted.ppm") == {"old": (0, 0), "new": (0, 0)}
+
+# A black border costs far less than changing entry 0 by hand, which gives 154,084,320.
+framed = check(harbor, border="000000")
+assert framed["old"][0] == 140_896_250 and framed["new"][0] < 154_084_320 / 2, framed
+check(harbor, locked=badge, border="000000")
+check(harbor, display=with_bits(3, 3, 2), border="ffdbaa")
 
 # On a limited display, the new picture beats a palette that was rounded by hand.
 for depths, by_hand in [((2, 2, 2), 425_715_250), ((3, 3, 2), 233_646_722), ((4, 4, 4), 76_070_096)]:
