@@ -28,12 +28,18 @@ The picture is a PPM file, P3 or P6. The second operand is the folder for the re
 | `--lock COLUMN,ROW` | | Keeps a tile's exact colors. Tiles are counted from 0,0 at the top left. It takes ranges, as in `0-9,2-3`, and can be repeated |
 | `--bits R,G,B` | | The display has this many bits for each channel, from 1 to 8. Level k of b bits shows k×255/(2^b−1), rounded |
 | `--color-list FILE` | | The display has only the colors in this file: 1 to 256 words of six hex digits, parted by blanks or line ends. `;` starts a comment |
+| `--border RRGGBB` | | Puts this color at entry 0 of both palettes, which the display paints its frame with. It's six hex digits, in either case |
 
 Without `--bits` or `--color-list`, the display can make any 24-bit color. With one of them (not
 both), each palette has only makeable colors, and none twice. A color's *nearest* is the makeable
 color least different from it, and a tie goes to the lower RGB number. The old converter runs on each
 pixel's nearest, while the new one chooses among all makeable colors. Both are still measured against
 the true original. A locked tile's colors have to be makeable already.
+
+The border is one of the `--colors` entries, even if no pixel has it, and tiles may use it like any
+other. The old converter starts its palette with it, and the new one chooses the rest around it. It
+has to be makeable already, and the locked colors have to leave it an entry, unless it's one of them.
+The frame isn't drawn in the previews, and adds nothing to the errors or the edges.
 
 | File | Contents |
 |-|-|
@@ -49,9 +55,9 @@ A pixel's error is 2r² + 4g² + 3b², where r, g and b are how far its red, gre
 original's. "Tile edges" adds up, for each two pixels that touch across a tile's border, how much
 more they differ than they did in the original.
 
-It exits with 1 for a damaged picture, a bad color list or a lock that the display can't keep, and
-with 2 for a wrong option or a file that can't be read or written. If the files were saved but the
-totals couldn't be printed, it exits with 101, or with 141 for a closed pipe.
+It exits with 1 for a damaged picture, a bad color list, or a lock or a border that the display can't
+keep, and with 2 for a wrong option or a file that can't be read or written. If the files were saved
+but the totals couldn't be printed, it exits with 101, or with 141 for a closed pipe.
 
 With the defaults, 320×200 pixels take about a second, and 1920×1080 about 90 seconds and 750 MB.
 Large palettes and tiny tiles are slow, and need 50 to 100 bytes for each pair of colors in each tile.
@@ -70,14 +76,18 @@ Whatever the C does:
   exactly that color. In a list, it's the color's first place.
 - Each preview shows the same colors as its grid. Each printed total error is the sum of its error
   grid, and each heat map is black just where that grid has 0.
-- The old picture is the C's own answer for the limits and exactly the locked colors. Without
-  `--bits` or `--color-list`, it's given the picture as it is.
+- The old picture is the C's own answer for the limits and exactly these reserved colors: any
+  border first, and the locked colors, with none twice. Without `--bits` or `--color-list`, it's given
+  the picture as it is.
 - The new picture is the search's own answer, and the search is given the weight from `--edges`.
-- The search keeps the palette within `--colors`, and never exchanges a locked color. With `--bits` or
-  `--color-list`, it keeps every entry makeable, and lists none twice.
+- The search keeps the palette within `--colors`, never exchanges a locked color, and leaves any
+  border at entry 0. With `--bits` or `--color-list`, it keeps every entry makeable, and lists none
+  twice.
 - Locks are refused just when one is outside the picture, a locked tile has an unmakeable color or
   more than two colors, or the locked tiles have more colors than the palette holds. Then nothing is
   written.
+- A border is refused just when it isn't makeable, or other colors that are locked fill the palette.
+  Then nothing is written.
 - What's saved is the eight files of one comparison, made from the picture and the options that were
   given. A run only succeeds, or prints its totals, once all eight are saved.
 - Only those eight names are removed, and all of them are before any is saved. No file is removed or
@@ -102,6 +112,8 @@ proved that the comparison which the files are made from has passed these checks
 does. Only a fault in the C can fail one, and the program would then stop with a panic.
 - The palette is no larger than `--colors`.
 - With `--bits` or `--color-list`, every entry is makeable, and none is listed twice.
+- With `--border`, entry 0 is exactly that color. It's proved that old.txt and new.txt then list it
+  first.
 - Every pixel of a locked tile has its original color.
 - The new picture's total error is no more than the old one's.
 
@@ -114,10 +126,13 @@ does. Only a fault in the C can fail one, and the program would then stop with a
 - How good the new picture is: choosing exchanges, and measuring and softening edges. The search
   stops when it no longer gains, so it may miss the best palette.
 - That with `--edges 0` and at most 256 makeable colors, each tile ends on its best pair, and no
-  single addition or exchange would lower the error. With more colors than that, the search tries the
-  makeable ones nearest to its averages, and those one level away from each entry.
+  single addition or exchange would lower the error, with the border and locked colors kept. With more
+  colors than that, the search tries the makeable ones nearest to its averages, and those one level
+  away from each entry.
 - That the harbor beats a palette rounded by hand with bits 2,2,2, 3,3,2 and 4,4,4, and that those
   and a list of 256 each take under ten seconds.
+- That without `--border` the results are as they were before that option. The script compares the
+  harbor's files with a digest from then.
 - That the same picture and options give the same files. The compiler does check that converting
   reaches nothing but the C.
 - The heat map's scale, the paths that the files get, and what's left after a disk fault or two runs
@@ -125,5 +140,6 @@ does. Only a fault in the C can fail one, and the program would then stop with a
 
 The old converter, the refusal of locks and the search's parts are compared with slow, plain versions
 on generated jobs. Those have up to 9×9 pixels and 20 entries, with near colors, ties and ranges of
-locks, and with any bits or a list of up to 24 colors. The rules are also checked from the files
-alone, for those jobs and, by a script, for full-size pictures.
+locks, and with any bits or a list of up to 24 colors. The two converters are tried with and without a
+border. The rules are also checked from the files alone, for those jobs and, by a script, for
+full-size pictures.
