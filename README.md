@@ -65,51 +65,46 @@ At 320×200, 64 colors take 20 seconds, 1x1 tiles take a minute and 800 MB, and 
 six minutes and 1.7 GB.
 
 ## What's proved
-The proofs start from the picture, the options and any color list once they've been read, and end at
-the bytes that are handed over to be saved. They're about runs that get that far, so they don't show
-that a run finishes.
+Here "the C" is the club's module in legacy/, and "the search" is the new converter.
 
-Whatever the C does:
-- In old.txt and new.txt, read as text, no tile has more than two colors, and every color is from
-  the palette on the first line. That palette and the grid are exactly the converter's own.
-- With `--bits` or `--color-list`, their second line has a code for each entry, in order, which loads
-  exactly that color. In a list, it's the color's first place.
-- Each preview shows the same colors as its grid. Each printed total error is the sum of its error
-  grid, and each heat map is black just where that grid has 0.
-- The old picture is the C's own answer for the limits and exactly these reserved colors: any
-  border first, and the locked colors, with none twice. Without `--bits` or `--color-list`, it's given
-  the picture as it is.
-- The new picture is the search's own answer, and the search is given the weight from `--edges`.
-- The search keeps the palette within `--colors`, never exchanges a locked color, and leaves any
-  border at entry 0. With `--bits` or `--color-list`, it keeps every entry makeable, and lists none
-  twice.
-- Locks are refused just when one is outside the picture, a locked tile has an unmakeable color or
-  more than two colors, or the locked tiles have more colors than the palette holds. Then nothing is
-  written.
-- A border is refused just when it isn't makeable, or other colors that are locked fill the palette.
-  Then nothing is written.
-- What's saved is the eight files of one comparison, made from the picture and the options that were
-  given. A run only succeeds, or prints its totals, once all eight are saved.
-- Only those eight names are removed, and all of them are before any is saved. No file is removed or
-  replaced unless it was first found not to be the original or the color list.
+The proofs start once the picture, the options and any color list have been read, and end where the
+files are handed over to be saved. They don't show that a run finishes, or which exit code it gives.
 
-A proof can't read C. So the rest suppose that the C's differences follow the formula above, which is
-only tested:
+These hold whatever the C does:
+- **Two colors.** In old.txt and new.txt, no tile has more than two colors, and every color is from
+  the palette on the first line.
+- **The palette.** The search stays within `--colors`, keeps every locked color, and leaves any
+  border at entry 0. With `--bits` or `--color-list`, it uses only makeable colors, and none twice.
+  Without them, it may list a color twice.
+- **Codes.** Each entry's code loads exactly its color. In a list, it's the color's first place.
+- **Locks** are refused just when one is outside the picture, a locked tile has an unmakeable color or
+  more than two colors, or the locked tiles have more colors than the palette holds.
+- **A border** is refused just when it isn't makeable, or other colors that are locked fill the
+  palette. After either kind of refusal, nothing is written.
+- **A fair comparison.** The old files show the C's own answer, and the new files show the search's,
+  for your picture and options. The C is told to start its palette with any border and then the locked
+  colors. Without `--bits` or `--color-list`, it's given the picture as it is.
+- **The files agree.** Each preview shows the same colors as its grid. Each printed total error is the
+  sum of its error grid, and each heat map is black just where that grid has 0.
+- **Saving.** The totals are only printed once all eight files are saved. An earlier run's eight are
+  all removed before any is saved, and no others are removed.
+- **Your original and your color list.** A file is only removed or replaced once it's been found not
+  to be one of those, going by the names that you gave. So a picture that you pipe in, or move during
+  the run, isn't protected.
+
+A proof can't read C. So these suppose that the C measures by the formula above, which is only tested:
+- **The new total error is never more than the old one.**
+- **The search leaves every pixel of a locked tile exact,** and its picture passes all the checks below.
+- Each number in an error grid is the difference between the original's pixel and the one that's shown.
 - With `--bits` or `--color-list`, the old converter is given each pixel's nearest.
-- Each number in an error grid is the difference between the original's pixel and the one that's
-  shown there.
-- The pair that's found as a tile's best, before edges are weighed, has the least error of any in the
-  palette.
-- The search's own count of the error is the error of the picture that it returns, and that's no more
-  than the old converter's.
-- The search leaves every pixel of a locked tile exact.
-- So the new picture always passes the checks below.
+- For each tile, the search finds the palette's pair with the least error. It may then use another
+  pair, to soften edges.
 - If the old converter leaves a picture unchanged, so does the search.
 
 ## What's checked on every run
-Before anything is written, both pictures are checked, and measured again by the C module. It's
-proved that the comparison which the files are made from has passed these checks, whatever the C
-does. Only a fault in the C can fail one, and the program would then stop with a panic.
+Before anything is written, both pictures are measured by the C and checked as follows. It's proved
+that the files are only made from pictures that passed, whatever the C does. Only a fault in the C can
+fail a check, and the program would then stop with a panic.
 - The palette is no larger than `--colors`.
 - With `--bits` or `--color-list`, every entry is makeable, and none is listed twice.
 - With `--border`, entry 0 is exactly that color. It's proved that old.txt and new.txt then list it
@@ -121,10 +116,13 @@ does. Only a fault in the C can fail one, and the program would then stop with a
 - All of the C: its measure, its choice of colors, that its own picture passes the checks, and that
   it leaves alone a picture which the display can already show.
 - Reading the picture, the options and the color list, and the wording of refusals.
+- The exit codes, including that 0 means that the files were saved.
+- The two "tile edges" figures that are printed.
 - That the search ends, and that no index or sum goes out of range on the way. Those are guarded, so
   one that did would stop the program before it wrote anything.
-- How good the new picture is: choosing exchanges, and measuring and softening edges. The search
-  stops when it no longer gains, so it may miss the best palette.
+- That the new picture is any better than the old: the proofs only show that its error is no worse.
+  The search stops when exchanging colors and softening edges no longer gain, so it may miss the best
+  palette.
 - That with `--edges 0` and at most 256 makeable colors, each tile ends on its best pair, and no
   single addition or exchange would lower the error, with the border and locked colors kept. With more
   colors than that, the search tries the makeable ones nearest to its averages, and those one level
