@@ -49,3 +49,53 @@ Each of these was seen. They follow the documents or fall in a gap that those na
    overwrite it, with exit 0. Naming it, linking to it or giving it by `<` is refused, as it should be.
 
 NOTES.md's two open questions about the border still stand. Both cases are refused, as it says.
+
+## 2027-01-09, a second look, at f7acb2c
+One more small bug, which refuses a good job and loses nothing. No run gave a wrong picture or total.
+The code hasn't changed since the review above, so its bugs and questions still stand.
+
+### Tried, where that review didn't
+- 2,000 random jobs of up to 40×30 pixels and 24 entries. Without a border, each matched the program
+  from before `--border` byte for byte. The 879 with no bits or list also matched the one from before
+  those options. The results were the same from a 16-bit P6 or a 10-bit P3, and with the locks
+  reversed and repeated.
+- Both previews of each accepted job, fed back in with the same options, and with no locks, the same
+  locks or every tile locked. All came back unchanged. No heat map was darker for a larger error.
+- The old converter's C by itself, on 200,000 random jobs under the address and undefined-behavior
+  sanitizers.
+- Inputs and links inside OUT, a folder or a pipe at a result's name, files named like temporary ones,
+  and options that are repeated or come first.
+- The program moved, linked or without its .foreign folder; closed streams; limits on files; signals;
+  a pause of 35 seconds; a slow pipe; and the C's process killed during a run.
+- 8000×6000, 1×200000 and 200000×1 pixels, 2,000 separate locks, and `--edges` from 0 to 10000.
+
+### Bug
+1. **A picture or a color list is refused if it's reached through a link in OUT.** That's easy to
+   meet when OUT is `.`, and the pictures are in a linked folder.
+   - Input:
+
+         mkdir art work; echo 'P3 1 1 255 0 0 0' > art/one.ppm
+         cd work; ln -s ../art pics
+         two-colors pics/one.ppm .
+
+     It's the same when the link is to the file itself, when OUT is the link's folder by another name,
+     and for `--color-list`. A link that stays inside OUT works.
+   - Right answer: the eight files in work, and exit 0. The picture can be read, and isn't one of the
+     eight, which is the only clash that NOTES.md gives. Both `two-colors pics/one.ppm out` and
+     `two-colors ../art/one.ppm .` work.
+   - It did: exited with 2 and saved nothing. It said `Limits: denied a read of "pics/one.ppm", since a
+     symbolic link leads it out of its folder`, told the artist to edit package.stet, and ended with
+     `two-colors: "pics/one.ppm": access is denied`.
+
+### For the owner to decide
+Each of these was seen. None breaks a rule, but they could hurt.
+1. **Should "saved, but not printed" have an exit code of its own?** README.md gives 101 only that
+   meaning, but a run that fails in calling the C also exits with 101, and saves nothing. That
+   happened when the C's process was killed, and for the harbor under `ulimit -f 250`, where the
+   message wrongly blames "too many open files". The previous picture's eight files were still in OUT,
+   so a script that trusts 101 would show the wrong picture.
+2. **Should OUT be checked before converting?** If it names a file, a 1920×1080 picture is converted
+   for half a minute and then refused with `it isn't a folder`. Slower options would lose minutes.
+3. **Is it all right that a high `--edges` is ten times slower?** README.md only warns of large
+   palettes and tiny tiles. With `--edges 10000`, the harbor takes 4 seconds in place of 0.4, and
+   repeated to fill 1920×1080 it takes 256 seconds in place of 26.
