@@ -13,8 +13,14 @@ test "a bad word is named with its line" {
   expect decode("; first\r\n\n000000 {word} nor this\n") fails :bad_word(word, 3)
 }
 
-test "a CR by itself doesn't end a line" {
-  expect decode("000000\rffffff\n") fails :bad_word("000000\rffffff", 1)
+test "a CR by itself ends a line, and any comment on it" {
+  expect decode("000000\rffffff\n") == [0x000000, 0xffffff]
+  expect decode("000000 ; black\rffffff ; white\rff0000 ; red\r") == [0x000000, 0xffffff, 0xff0000]
+}
+
+test "each line end counts once, even beside another" {
+  ends = each("\r\r", "\r\r\n", "\r\n\r", "\r\n\n", "\n\r", "\n\r\n")
+  expect decode("{ends}x") fails :bad_word("x", 3)
 }
 
 test "a list has from 1 to 256 words, counting repeats" {

@@ -239,6 +239,20 @@ test "with a list, the new picture takes a color that's no pixel's nearest" with
   })
 }
 
+test "a list may come from an old Mac, or have mixed line ends" with scenarios {
+  with_tool(() => {
+    write_file("in.ppm", "P3 4 1 255  250 250 250  240 10 0  0 0 5  255 255 255")
+    write_file("mac.hex", "000000 ; black\rffffff ; white\rff0000 ; red\r")
+    expect run_command("in.ppm out --color-list mac.hex --colors 3 --tile 2x1 --edges 0")
+      == printed("1,150", "14,375", "1,150", "14,375")
+    expect read_file("out/new.txt") == "palette ffffff 000000 ff0000\ncodes 1 0 2\n0 2 1 0\n"
+
+    write_file("mixed.hex", "000000\r\nffffff ; white\r\r12345g\n")
+    expect run_command("in.ppm out --color-list mixed.hex")
+      == refusal(1, "line 4 of the color list: 12345g isn't six hex digits")
+  })
+}
+
 test "a makeable tile can be locked, and so can every tile of a result" with scenarios {
   with_tool(() => {
     write_file(
