@@ -33,3 +33,38 @@ test "a list reads back as it was written" (colors: ColorList) {
   gap = each(" ", "\t", "\n", "\r\n", ";\n")
   expect decode(colors.map(color => Int(color).hex(6)).join(gap)) == colors
 }
+
+table LineEnd | text: Str {
+  lf          | "\n"
+  cr_lf       | "\r\n"
+  cr          | "\r"
+}
+
+type FewColors = List<Color> where it.size <= 3
+data Line { colors: FewColors, comment: Text?, end: LineEnd }
+
+fn Line.text(self) -> Text {
+  words = @colors.map(color => Int(color).hex(6)).join(" ")
+  comment = @comment.map(text => ";" + text.replace("\r", "").replace("\n", "")) else ""
+  words + comment + @end.text
+}
+
+test "whichever ends the lines have, every color is read and every line is counted" (
+  lines: List<Line>,
+) {
+  var text = ""
+  for line in lines {
+    // Without this blank, a CR and then an empty line's LF would be one line end.
+    if text.ends_with("\r") and line.text() == "\n" { text.add(" ") }
+    text.add(line.text())
+  }
+
+  colors = lines.flat_map(line => line.colors)
+  if 1 <= colors.size <= 256 {
+    expect decode(text) == colors
+  } else {
+    expect decode(text) fails :bad_count(colors.size)
+  }
+
+  expect decode("{text}x") fails :bad_word("x", lines.size + 1)
+}
