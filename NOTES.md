@@ -20,15 +20,17 @@
    that color.
 8. When I give a border, entry 0 of both palettes is exactly that color. If the display can't do
    that, I'm told so and nothing is written.
-9. Without `--border`, every result is byte for byte what it was before that option.
+9. Without `--border`, every result is byte for byte what it was before that option, except where
+   a later rule says otherwise.
+10. A color list gives the same results whichever line ends it has.
 
 ## Other rules
 - The display can make any 24-bit color, unless `--bits` or `--color-list` says otherwise. With
   either, neither palette lists a color twice, and the old converter is given each pixel's nearest
   makeable color.
 - In a color list, the blanks are spaces and tabs. Anything else outside a comment is part of a
-  word, even a byte order mark or a CR with no LF. The first bad word is reported, however many
-  words there are.
+  word, even a byte order mark. The first bad word is reported, however many words there are, and
+  its line's number counts every kind of line end.
 - If several locked tiles can't be kept, the first is named, going by rows. An unmakeable color in it
   is reported before a third color is. Anything wrong with the locks alone is reported before the
   border is, and an unmakeable border before one that has no room.

@@ -27,7 +27,7 @@ The picture is a PPM file, P3 or P6. The second operand is the folder for the re
 | `--edges PERCENT` | 50 | How much tile edges count beside the error, from 0 to 10000 |
 | `--lock COLUMN,ROW` | | Keeps a tile's exact colors. Tiles are counted from 0,0 at the top left. It takes ranges, as in `0-9,2-3`, and can be repeated |
 | `--bits R,G,B` | | The display has this many bits for each channel, from 1 to 8. Level k of b bits shows k×255/(2^b−1), rounded |
-| `--color-list FILE` | | The display has only the colors in this file: 1 to 256 words of six hex digits, parted by blanks or line ends. `;` starts a comment |
+| `--color-list FILE` | | The display has only the colors in this file: 1 to 256 words of six hex digits, parted by blanks or line ends. `;` starts a comment. A line ends with LF, CR LF or CR, in any mix |
 | `--border RRGGBB` | | Puts this color at entry 0 of both palettes, which the display paints its frame with. It's six hex digits, in either case |
 
 Without `--bits` or `--color-list`, the display can make any 24-bit color. With one of them (not

@@ -20,8 +20,10 @@ pub BadList is Shown {
 const blanks = ascii_set(" \t")
 
 pub fn decode(bytes: [u8]) -> ColorList {
+  // A CR by itself ends a line too, as on an old Mac, but `lines` only knows LF and CR LF.
+  text = bytes.replace("\r\n", "\n").replace("\r", "\n")
   var colors = List<Color>()
-  for index, line in bytes.lines() {
+  for index, line in text.lines() {
     (words, _comment) = line.cut(';')
     for word in words.split_where(byte => blanks.has(byte)) {
       if word.is_empty() { continue }
