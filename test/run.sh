@@ -40,3 +40,11 @@ for folder in hard-list soft-list; do
 done
 grep -q 'the color list is new.txt' hard-list.err
 grep -q 'access is denied' soft-list.err  # The runtime follows no link out of OUT.
+
+# A picture may be reached through a link that leads out of OUT.
+mkdir art work
+printf 'P3 1 1 255 0 0 0\n' > art/one.ppm
+ln -s ../art work/pics
+(cd work && "$PROGRAM" pics/one.ppm .)
+printf 'palette 000000\n0\n' | diff - work/new.txt
+test "$(ls art)" = one.ppm
