@@ -1,0 +1,103 @@
+#!/usr/bin/env python3
+# Runs the built program, $PROGRAM, with many names for the same files. How a file is named mustn't
+# matter. Each case compares the whole tree, so it also sees any change outside OUT.
+import itertools
+import os
+import shutil
+import subprocess
+from pathlib import Path
+
+top = Path("top").resolve()
+contents = {"picture": b"P3 2 1 255  0 0 0  250 0 0\n", "list": b"000000 ff0000\n"}
+endings = [".txt", ".ppm", "-errors.txt", "-errors.ppm"]
+eight = [prefix + ending for prefix in ["old", "new"] for ending in endings]
+
+# Runs start in top/work, and these are all names for it.
+names_for_work = [".", "./", "../work", "../alias", "sub/..", f"{top}/work", f"{top}/alias"]
+
+
+def lay_out():
+    shutil.rmtree(top, ignore_errors=True)
+    (top / "work/sub").mkdir(parents=True)
+    (top / "art").mkdir()
+    (top / "alias").symlink_to("work")
+    (top / "work/pics").symlink_to("../art")
+    for role, data in contents.items():
+        (top / "art" / role).write_bytes(data)
+
+
+def links_to(file):
+    """Links to a file in several ways, and returns names for it that work from top/work."""
+    (top / "work/near").symlink_to(f"../{file}")
+    (top / "work/far").symlink_to(top / file)
+    (top / "work/sub/up").symlink_to("../..")
+    (top / "art/onward").symlink_to("../work/near")
+    (top / "work/hard").hardlink_to(top / file)
+    direct = [f"../{file}", f"{top}/{file}", "hard"]
+    return direct + ["near", "far", "../alias/near", f"sub/up/{file}", "pics/./onward"]
+
+
+def tree():
+    """Returns each file's bytes, each link's target, and None for each folder."""
+    found = {}
+    for folder, folders, files in os.walk(top):
+        for path in (Path(folder, name) for name in folders + files):
+            if path.is_symlink():
+                found[path] = os.readlink(path)
+            else:
+                found[path] = None if path.is_dir() else path.read_bytes()
+    return found
+
+
+def run(out, **names):
+    names = {role: f"../art/{role}" for role in contents} | names
+    command = [os.environ["PROGRAM"], names["picture"], out, "--color-list", names["list"]]
+    return subprocess.run(command, cwd=top / "work", capture_output=True, text=True)
+
+
+lay_out()
+plain = run(".")
+results = {name: (top / "work" / name).read_bytes() for name in eight}
+
+
+def expect_saved(out, **names):
+    for name in eight:
+        (top / "work" / name).unlink(missing_ok=True)
+    expected = tree() | {top / "work" / name: data for name, data in results.items()}
+    done = run(out, **names)
+    assert (done.returncode, done.stdout, done.stderr) == (0, plain.stdout, ""), done
+    assert tree() == expected, done
+
+
+def expect_refused(reason, out, **names):
+    expected = tree()
+    done = run(out, **names)
+    assert (done.returncode, done.stdout) == (2, "") and reason in done.stderr, done
+    assert tree() == expected, done
+
+
+for role in contents:
+    # An input is read wherever its name leads.
+    lay_out()
+    for name, out in itertools.product([f"pics/{role}"] + links_to(f"art/{role}"), names_for_work):
+        expect_saved(out, **{role: name})
+
+    # One that's among the eight is refused, however it's reached.
+    lay_out()
+    (top / "work/new.txt").write_bytes(contents[role])
+    for name, out in itertools.product(["new.txt"] + links_to("work/new.txt"), names_for_work):
+        expect_refused(f"{role} is new.txt in OUT, and would be overwritten", out, **{role: name})
+
+    # So is one that a link with a result's name leads to.
+    lay_out()
+    (top / "work/new.txt").symlink_to(f"../art/{role}")
+    for name, out in itertools.product(["new.txt", f"pics/{role}"], names_for_work):
+        expect_refused("access is denied", out, **{role: name})
+
+# Nothing is saved through a link that leads out of OUT, whether or not there's a file at its end.
+for target in ["../art/notes", "../art/missing", "pics/notes", top / "art/notes"]:
+    lay_out()
+    (top / "art/notes").write_text("mine")
+    (top / "work/old.ppm").symlink_to(target)
+    for out in names_for_work:
+        expect_refused("access is denied", out)
