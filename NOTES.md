@@ -15,7 +15,8 @@
 4. The new picture's total error is never more than the old converter's, by the old converter's own
    measure. Both are measured against my true original.
 5. The grids, the error maps and the totals all describe the same two pictures.
-6. My original picture is never overwritten, and nor is my color list.
+6. My original picture is never overwritten, and nor is my color list, however I name them or OUT.
+   Nothing outside OUT is changed, except that any missing folders above it are made.
 7. Every entry of both palettes is a color that the display can make, and its code loads exactly
    that color.
 8. When I give a border, entry 0 of both palettes is exactly that color. If the display can't do
@@ -57,4 +58,5 @@
 - No palette is refused for being large, and no tile for being tiny, though they may be slow.
 - A run replaces the eight files in its folder, and leaves any others alone. If it's cut short, some
   of the eight may be missing, but those that are there come from one run. Two runs take turns.
-- If the original or the color list is one of those eight files, the run is refused, with exit code 2.
+- If the original or the color list is one of those eight files, through any link, the run is
+  refused, with exit code 2. So it is if one of the eight is a link that leads out of OUT.

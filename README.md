@@ -18,7 +18,8 @@ That locks the club's badge in the corner, and prints:
     old: total error 149,517,225; tile edges 20,836,425
     new: total error 69,694,671; tile edges 12,299,819
 
-The picture is a PPM file, P3 or P6. The second operand is the folder for the results.
+The picture is a PPM file, P3 or P6. The second operand, OUT, is the folder for the results. The
+picture and any color list are read wherever their names lead, through any links.
 
 | Option | Default | Meaning |
 |-|-|-|

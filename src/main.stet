@@ -39,9 +39,10 @@ Options is cli.Cli {
   border as "--border RRGGBB"
 }
 
-// Only `save` changes files, and only `run` calls it.
-claim never uses files except [files.read, save]
+// Only `save` changes files. Only `run` calls it, or reads a file.
+claim never uses files except [io.read, save]
 claim never uses save except [run]
+claim never uses io.read except [run]
 
 data WouldOverwrite { input: LogLine, name: Text }
 
@@ -59,7 +60,7 @@ fn save(outputs: [Output], folder: Path, original: Path, list: Path?) {
     if list is some(listed) { io.is_same_file(listed, path) returned false }
   }
 
-  claim never uses files except [files.read, io.make_folders, io.lock, io.remove, io.save]
+  claim never uses files except [io.is_same_file, io.make_folders, io.lock, io.remove, io.save]
 
   // Each output is saved under its own name, and nothing else is saved.
   claim before io.save(path, contents, _) {
@@ -133,6 +134,11 @@ spec fn is_asked_for(job: Job, options: Options) -> Bool {
 }
 
 fn run(options: Options) {
+  // The limits let it read anything, but it only reads the files that it was given.
+  claim before io.read(path, _) {
+    path == options.picture.path() or path == options.color_list?.path()
+  }
+
   // **Rules 3, 5 and 8.** The files are those of one comparison, of the job that was asked for. A
   // refused lock or border leaves no job, so then nothing is written.
   claim before save(outputs, folder, original, list) {
