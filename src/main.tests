@@ -204,6 +204,16 @@ test "the original is never overwritten" with scenarios {
   })
 }
 
+test "OUT's name may end in /." with scenarios {
+  with_tool(() => {
+    write_file("one.ppm", "P3 1 1 255 0 0 0\n")
+    expect run_command("one.ppm res/.") == printed("0", "0", "0", "0")
+    expect output_names.all(name => scenarios.read_file_bytes("res/{name}") is not none)
+    expect run_command("res/new.ppm res/.")
+      == refusal(2, "the picture is new.ppm in OUT, and would be overwritten")
+  })
+}
+
 fn printed(old_error: Str, old_edges: Str, new_error: Str, new_edges: Str) -> CommandResult {
   old_line = "old: total error {old_error}; tile edges {old_edges}\n"
   CommandResult { stdout: old_line + "new: total error {new_error}; tile edges {new_edges}\n" }
