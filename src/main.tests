@@ -430,5 +430,7 @@ test "a run that's cut short never leaves its files beside an earlier run's" wit
 }
 
 test "two runs into one folder act as if one ran after the other" with scenarios {
-  with_tool(() => check_concurrent("in.ppm out --colors 2", "in.ppm out --tile 2x1"))
+  with_tool(() => {
+    check_concurrent("in.ppm out --colors 2", "in.ppm {each("out", "out/.")} --tile 2x1")
+  })
 }

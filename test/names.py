@@ -61,9 +61,11 @@ results = {name: (top / "work" / name).read_bytes() for name in eight}
 
 
 def expect_saved(out, **names):
+    folder = (top / "work" / out).resolve()
     for name in eight:
-        (top / "work" / name).unlink(missing_ok=True)
-    expected = tree() | {top / "work" / name: data for name, data in results.items()}
+        (folder / name).unlink(missing_ok=True)
+    made = {path: None for path in [folder, *folder.parents] if not path.exists()}
+    expected = tree() | made | {folder / name: data for name, data in results.items()}
     done = run(out, **names)
     assert (done.returncode, done.stdout, done.stderr) == (0, plain.stdout, ""), done
     assert tree() == expected, done
@@ -101,3 +103,10 @@ for target in ["../art/notes", "../art/missing", "pics/notes", top / "art/notes"
     (top / "work/old.ppm").symlink_to(target)
     for out in names_for_work:
         expect_refused("access is denied", out)
+
+# None of these endings changes which folder is meant, or whether it can be made.
+missing = ["res", "res/a/b", "pics/res", f"{top}/alias/./res"]
+for out, tail in itertools.product(names_for_work + missing, ["", "/", "/.", "/./", "/./.", "//."]):
+    lay_out()
+    expect_saved(out + tail, picture="pics/picture")
+    expect_refused("would be overwritten", out + tail, picture=f"{out}/new.ppm")
