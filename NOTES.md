@@ -56,6 +56,7 @@
   neither locked nor the border. Otherwise it ends after a round of exchanges that lowers its score by
   0.1% or less.
 - No palette is refused for being large, and no tile for being tiny, though they may be slow.
+- An OUT whose name ends in `/` or `/.` acts as it does without that, whether or not it exists yet.
 - A run replaces the eight files in its folder, and leaves any others alone. If it's cut short, some
   of the eight may be missing, but those that are there come from one run. Two runs take turns.
 - If the original or the color list is one of those eight files, through any link, the run is

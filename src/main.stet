@@ -60,7 +60,14 @@ fn save(outputs: [Output], folder: Path, original: Path, list: Path?) {
     if list is some(listed) { io.is_same_file(listed, path) returned false }
   }
 
-  claim never uses files except [io.is_same_file, io.make_folders, io.lock, io.remove, io.save]
+  claim never uses files except [
+    io.is_same_file,
+    io.make_folders,
+    io.Folder.open_to_edit,
+    io.Folder.lock,
+    io.remove,
+    io.save,
+  ]
 
   // Each output is saved under its own name, and nothing else is saved.
   claim before io.save(path, contents, _) {
@@ -89,7 +96,7 @@ fn save(outputs: [Output], folder: Path, original: Path, list: Path?) {
   io.make_folders(folder)
 
   // Two runs take turns, so that the folder doesn't end up with some files from each.
-  _lock = io.lock("{folder}/")
+  _lock = io.Folder.open_to_edit(folder).lock()
   for output in outputs {
     if io.is_same_file(original, place_of(output, folder)) {
       fail WouldOverwrite { input: "picture", name: output.name }
