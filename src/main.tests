@@ -1,7 +1,8 @@
 // These tests run the real main, with the real C, on a simulated machine.
 import server/scenarios { CommandResult, check_concurrent, read_file, run_command, write_file }
+import ./legacy { Legacy }
 import ./model
-import ./picture { Color, Picture }
+import ./picture { Color, Picture, rgb }
 import ./samples { Board, Recipe }
 
 // Black, black and white are followed by red, which is rare, and then by two shades of gray.
@@ -211,6 +212,38 @@ test "OUT's name may end in /." with scenarios {
     expect output_names.all(name => scenarios.read_file_bytes("res/{name}") is not none)
     expect run_command("res/new.ppm res/.")
       == refusal(2, "the picture is new.ppm in OUT, and would be overwritten")
+  })
+}
+
+test "an OUT that's a file, or lies below one, is refused before converting" with scenarios {
+  with_tool(() => {
+    // These options are slow for a picture that has so many colors.
+    pixels =
+      List.filled_by(400, at => rgb(u8(at * 37 % 256), u8(at * 101 % 251), u8(at * at % 241)))
+    write_file("noise.ppm", ppm.encode(Picture { width: 20, height: 20, pixels }))
+    write_file("taken", "my notes\n")
+    out = each("taken", "taken/", "taken/.", "taken/res", "taken/a/b")
+    expect run_command("noise.ppm {out} --colors 256 --tile 2x2")
+      == refusal(2, "\"{out}\": it isn't a folder")
+    expect Legacy.convert never called
+    expect read_file("taken") == "my notes\n"
+  })
+}
+
+test "a bad job is reported before a bad OUT, and makes no folder" with scenarios {
+  with_tool(() => {
+    write_file("taken", "my notes\n")
+    write_file("one.ppm", "P3 1 1 255 0 0 0\n")
+    job = each(
+      "taken",
+      "one.ppm --color-list taken",
+      "one.ppm --lock 5,5",
+      "one.ppm --border 221c51 --bits 2,2,2",
+    )
+
+    outcome = run_command("{job} out")
+    expect outcome.exit_code == 1 and run_command("{job} taken") == outcome
+    expect not scenarios.main_host().edit_disk(disk => disk.is_folder("out"))
   })
 }
 
