@@ -146,6 +146,12 @@ fn run(options: Options) {
     path == options.picture.path() or path == options.color_list?.path()
   }
 
+  // The slow work only starts once OUT has been found to be a folder, or not to be there yet.
+  claim before Comparison.new(_, _) {
+    io.Folder.open_to_read(options.out.path()) returned _
+      or io.Folder.open_to_read(options.out.path()) failed io.Error { reason: :missing, .. }
+  }
+
   // **Rules 3, 5 and 8.** The files are those of one comparison, of the job that was asked for. A
   // refused lock or border leaves no job, so then nothing is written.
   claim before save(outputs, folder, original, list) {
