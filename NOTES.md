@@ -57,6 +57,9 @@
   0.1% or less.
 - No palette is refused for being large, and no tile for being tiny, though they may be slow.
 - An OUT whose name ends in `/` or `/.` acts as it does without that, whether or not it exists yet.
+- An OUT that's a file, or lies below one, is refused before converting, with exit code 2. A damaged
+  picture, a bad list, and a refused lock or border are reported before that. A missing OUT is only
+  made once there are results to save.
 - A run replaces the eight files in its folder, and leaves any others alone. If it's cut short, some
   of the eight may be missing, but those that are there come from one run. Two runs take turns.
 - If the original or the color list is one of those eight files, through any link, the run is

@@ -40,13 +40,18 @@ Options is cli.Cli {
 }
 
 // Only `save` changes files. Only `run` calls it, or reads a file.
-claim never uses files except [io.read, save]
+claim never uses files except [io.read, io.Folder.open_to_read, save]
 claim never uses save except [run]
 claim never uses io.read except [run]
 
 data WouldOverwrite { input: LogLine, name: Text }
 
 fn place_of(output: Output, folder: Path) -> Path { "{folder}/{output.name}" }
+
+// Fails if it's a file, or lies below one. A missing folder is left for `save` to make.
+fn check_folder(folder: Path) {
+  _ = io.Folder.open_to_read(folder) catch io.Error { reason: :missing, .. } {}
+}
 
 fn save(outputs: [Output], folder: Path, original: Path, list: Path?) {
   // **Rule 6.** Nothing is removed or replaced until it's known not to be the original or the list.
@@ -178,6 +183,7 @@ fn run(options: Options) {
   picture = ppm.decode(io.read(options.picture.path()))
   gamut = read_gamut(options)
   job = Job(picture, options.tile, options.colors, options.locks, gamut, options.border?.color)
+  check_folder(options.out.path())
   comparison = Comparison(job, options.edges)
   outputs = report.outputs(comparison)
   save(outputs, options.out.path(), options.picture.path(), options.color_list?.path())
