@@ -422,6 +422,31 @@ test "a border that's a locked color needs no entry of its own" with scenarios {
   })
 }
 
+test "a locked border isn't listed again by the search" with scenarios {
+  with_tool(() => {
+    write_file(
+      "in.ppm",
+      "P3 9 1 255  0 0 0  0 0 0  0 0 0  0 0 0  4 4 4  0 0 0  3 3 3  5 5 5  1 1 1",
+    )
+    expect run_command("in.ppm out --colors 5 --tile 3x1 --lock 0,0 --border 000000")
+      == printed("36", "0", "18", "0")
+    expect read_file("out/new-errors.txt") == "0 0 0 0 0 0 9 0 9\n"
+    expect read_file("out/new.txt") == "palette 000000 020202 040404 050505\n0 0 0 0 2 0 1 3 1\n"
+  })
+}
+
+test "nor is any other color, and the later entries move up" with scenarios {
+  with_tool(() => {
+    write_file(
+      "in.ppm",
+      "P3 9 1 255  6 6 6  6 6 6  6 6 6  3 3 3  2 2 2  5 5 5  0 0 0  0 0 0  6 6 6",
+    )
+    expect run_command("in.ppm out --colors 5 --tile 3x1") == printed("36", "0", "9", "0")
+    expect read_file("out/new-errors.txt") == "0 0 0 0 9 0 0 0 0\n"
+    expect read_file("out/new.txt") == "palette 060606 000000 030303 050505\n0 0 0 2 2 3 1 1 0\n"
+  })
+}
+
 test "a border that's wrong or can't be had is refused, and nothing is written" with scenarios {
   with_tool(() => {
     for value in ["fff", "fffffff", "ffffgg", "black"] {
