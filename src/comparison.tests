@@ -19,8 +19,7 @@ test "both pictures keep every rule" (recipe: Recipe, board: Board, edge_weight:
     expect conversion.screen.palette.first_items(reserved.size) == reserved
     for color in conversion.screen.palette {
       expect model.nearest_makeable(job.gamut, color) == color
-      expect job.gamut is :unlimited
-        or conversion.screen.palette.count(other => other == color) == 1
+      expect conversion.screen.palette.count(other => other == color) == 1
     }
 
     expect shown.all(color => conversion.screen.palette.has(color))

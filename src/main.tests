@@ -84,12 +84,11 @@ fn check_files(prefix: Str, job: Job) -> List<Color> {
   if is_limited {
     codes = read_numbers(lines[1].strip_prefix("codes ") else panic("no codes"), 10)
     expect codes.map(code => model.loaded(job.gamut, code)) == palette.map(color => Color.of(color))
-    expect Set.of(palette).size == palette.size
   }
 
   rows = lines[if is_limited { 2 } else { 1 }..]
   shown: List<Color> = read_grid(rows, job).map(entry => u32(palette[entry]))
-  expect palette.size <= job.palette_size
+  expect palette.size <= job.palette_size and Set.of(palette).size == palette.size
   expect ppm.decode(saved("{prefix}.ppm")) == Picture { ..job.picture, pixels: shown }
 
   tiles = model.tiles(job, shown)

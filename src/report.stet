@@ -60,6 +60,10 @@ pub fn outputs(comparison: Comparison) -> List<Output> {
       and grid.palette_in(result[4].contents).first() == some(some(Int(border)))
   }
 
+  // **Rule 11,** as the display reads it. Neither grid lists a color twice.
+  claim grid.palette_in(result[0].contents).all_distinct(color => color)
+  claim grid.palette_in(result[4].contents).all_distinct(color => color)
+
   gamut = comparison.job.gamut
   files_for("old", comparison.baseline, gamut) + files_for("new", comparison.improved, gamut)
 }

@@ -56,7 +56,7 @@ def check(picture, colors=16, tile=(8, 8), edges=50, locked=(), display=None, bo
         assert not border or header.split()[1] == border
         if display:
             assert rows.pop(0) == " ".join(["codes"] + [str(makeable.index(c)) for c in palette])
-            assert len(set(palette)) == len(palette)
+        assert len(set(palette)) == len(palette)
         shown = [palette[entry] for entry in read_grid(rows, width)]
         assert len(palette) <= colors and len(shown) == len(original)
         assert read_ppm(f"out/{name}.ppm") == (width, shown)
