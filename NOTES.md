@@ -24,11 +24,11 @@
 9. Without `--border`, every result is byte for byte what it was before that option, except where
    a later rule says otherwise.
 10. A color list gives the same results whichever line ends it has.
+11. Neither palette lists a color twice, whatever the options.
 
 ## Other rules
 - The display can make any 24-bit color, unless `--bits` or `--color-list` says otherwise. With
-  either, neither palette lists a color twice, and the old converter is given each pixel's nearest
-  makeable color.
+  either, the old converter is given each pixel's nearest makeable color.
 - In a color list, the blanks are spaces and tabs. Anything else outside a comment is part of a
   word, even a byte order mark. The first bad word is reported, however many words there are, and
   its line's number counts every kind of line end.
@@ -47,6 +47,8 @@
 - The new palette may have colors that the original doesn't. It may have fewer entries than
   `--colors`, or one that no pixel shows. Both palettes start with any border, and then the locked
   colors. A border that's also a locked color takes just one entry.
+- If the search ends with a color twice, that keeps its first place, and later entries move up. The
+  entry that's freed isn't given to another color.
 - Each pixel shows the nearer of its tile's two colors. There's no dithering.
 - Edges aren't part of the total error. They're only softened with error that the new picture has
   saved, so a picture that the display can already show, along with any border, comes back unchanged.

@@ -10,8 +10,8 @@ pub type Comparison {
   pub readonly baseline: Conversion,  // the old converter's
   pub readonly improved: Conversion,
 }
-  // **Rules 2, 3, 7 and 8.** Each palette fits the display and starts with any border, and each
-  // locked pixel is unchanged.
+  // **Rules 2, 3, 7, 8 and 11.** Each palette fits the display, starts with any border and has no
+  // color twice, and each locked pixel is unchanged.
   claim @baseline.screen.obeys(@job) and @improved.screen.obeys(@job)
 
   // **Rule 4.** The new picture's total error is no more than the old one's.

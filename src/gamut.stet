@@ -36,7 +36,8 @@ pub spec fn Gamut.is_code_for(self, code: Int, color: Color) -> Bool {
   }
 }
 
-// **Rule 7.** Every entry is makeable, and on a limited display no color is listed twice.
+// **Rule 7.** Every entry is makeable, and on a limited display no color is listed twice. On an
+// unlimited one, the search may hold a color twice until it ends.
 pub spec fn Gamut.is_allowed(self, palette: [Color]) -> Bool {
   self is :unlimited
     or (palette.all_distinct(color => color) and every color in palette { @is_makeable(color) })

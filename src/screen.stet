@@ -85,6 +85,28 @@ pub fn Screen.picture(self) -> Picture {
   Picture { width: @tiling.width, height: @tiling.height, pixels }
 }
 
+// Returns the same picture with each color listed once. A color keeps its first place, and later
+// entries move up.
+pub fn Screen.without_repeats(self) -> Screen {
+  claim result.tiling == @tiling
+  claim every position: Int { result.color_at(position) == @color_at(position) }
+  claim every original: Picture { result.total_error(original) == @total_error(original) }
+  claim result.palette.all_distinct(color => color) and result.palette.size <= @palette.size
+  claim every color: Color { result.palette.has(color) == @palette.has(color) }
+
+  // The entries before the first repeat stay where they are.
+  claim result.palette.first() == @palette.first()
+  claim every end in 0..=@palette.size {
+    if @palette[..end].all_distinct(color => color) { @palette[..end].is_prefix_of(result.palette) }
+  }
+
+  var palette = List<Color>()
+  for color in @palette { palette.push_unique(color) }
+  moved = @palette.map(color => palette.find(color) else panic("a color was lost"))
+  pairs = @pairs.map(pair => Pair { first: moved[pair.first], second: moved[pair.second] })
+  Screen { ..self, palette, pairs }
+}
+
 spec fn share_a_tile(tiling: Tiling, a: Int, b: Int) -> Bool {
   a % tiling.width / tiling.tile.width == b % tiling.width / tiling.tile.width
     and a / tiling.width / tiling.tile.height == b / tiling.width / tiling.tile.height
@@ -107,18 +129,19 @@ pub spec fn Screen.keeps_locks(self, job: Job) -> Bool {
   }
 }
 
-// Returns whether the screen has the job's shape, a palette that the display can hold, any border
-// at entry 0, and the original color in every locked pixel.
+// Returns whether the screen has the job's shape, a palette that the display can hold, no color
+// twice, any border at entry 0, and the original color in every locked pixel.
 pub fn Screen.obeys(self, job: Job) -> Bool {
   claim result
     == (@tiling == job.tiling
       and @palette.size <= job.palette_size
       and job.gamut.is_allowed(@palette)
+      and @palette.all_distinct(color => color)
       and (job.border is none or @palette.first() == job.border)
       and @keeps_locks(job))
 
   if @tiling != job.tiling or @palette.size > job.palette_size { return false }
-  if not job.gamut.allows(@palette) { return false }
+  if not job.gamut.allows(@palette) or Set.of(@palette).size < @palette.size { return false }
   if job.border is some(border) and @palette.first() != border { return false }
   shown = @picture().pixels
   every position, original in job.picture.pixels {

@@ -24,8 +24,24 @@ test "a changed locked pixel, a large palette or another shape breaks the job" {
   expect not flag().obeys(sketch_job("rw bw wr", 3))
 }
 
+test "so does a repeated entry, on any display" {
+  expect Screen { ..flag(), palette: "rwbk".bytes.map(ink) }.obeys(sketch_job("rwb wwr", 4))
+  expect not Screen { ..flag(), palette: "rwbw".bytes.map(ink) }.obeys(sketch_job("rwb wwr", 4))
+}
+
 test "on a limited display, so does an unmakeable or a repeated entry, even if no pixel shows it" {
   job = sketch_job("rwb wwr", 4, gamut: :listed("rwbk".bytes.map(ink)))
   expect Screen { ..flag(), palette: "rwbk".bytes.map(ink) }.obeys(job)
   expect not Screen { ..flag(), palette: each("rwbg", "rwbw").bytes.map(ink) }.obeys(job)
+}
+
+test "without repeats, each color has its first place, and the picture is the same" (
+  drawn: [u8; 6],
+  picks: [(u8, u8); 2],
+) {
+  palette: List<Color> = drawn.map(number => u32(number % 4))
+  pairs = picks.map(((first, second)) => Pair { first: first % 6, second: second % 6 })
+  screen = Screen { ..flag(), palette, pairs }
+  expect screen.without_repeats().palette == Set.of(palette).keys()
+  expect screen.without_repeats().picture() == screen.picture()
 }

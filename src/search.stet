@@ -25,7 +25,7 @@ fn is_last_round(job: Job, edge_weight: EdgeWeight, before: Int, after: Int) -> 
 
 // The palette fits the display, and has an earlier one's border and locked colors at the same
 // entries.
-pub spec fn keeps_limits(palette: [Color], earlier: [Color], job: Job) -> Bool {
+spec fn keeps_limits(palette: [Color], earlier: [Color], job: Job) -> Bool {
   earlier.size <= palette.size <= job.palette_size and every entry, color in earlier {
     is_border = entry == 0 and job.border is not none
     palette[entry] == color or not (is_border or job.locked_colors.has(color))
@@ -35,14 +35,25 @@ pub spec fn keeps_limits(palette: [Color], earlier: [Color], job: Job) -> Bool {
 pub fn improve(job: Job, baseline: Conversion, edge_weight: EdgeWeight) -> Screen {
   proved require baseline.screen.obeys(job)
 
-  // **Rule 2.** The palette stays within its size, and each locked color stays where it was.
-  claim result.tiling == job.tiling and keeps_limits(result.palette, baseline.screen.palette, job)
+  // **Rule 2.** The palette stays within its size, and keeps each locked color.
+  claim result.tiling == job.tiling and result.palette.size <= job.palette_size
+  claim every color in baseline.screen.palette {
+    if job.locked_colors.has(color) { result.palette.has(color) }
+  }
+
+  // If the old palette starts with the border and the locked colors, they stay where they were.
+  claim if job.reserved_colors().is_prefix_of(baseline.screen.palette) {
+    job.reserved_colors().is_prefix_of(result.palette)
+  }
 
   // **Rule 7.** The display can make every entry.
   claim job.gamut.is_allowed(result.palette)
 
   // **Rule 8.** Entry 0 is the border.
   claim if job.border is some(border) { result.palette.first() == border }
+
+  // **Rule 11.** No color is listed twice.
+  claim result.palette.all_distinct(color => color)
 
   // **Rule 3.** Every locked pixel is exact.
   claim if has_measured_truly() { result.keeps_locks(job) }
@@ -78,7 +89,10 @@ pub fn improve(job: Job, baseline: Conversion, edge_weight: EdgeWeight) -> Scree
 
   screen = search.screen()
   proof if has_measured_truly() { locked_tiles_are_exact(search, screen, baseline.screen) }
-  screen
+  proof reserved_colors_stay(screen.palette, baseline.screen.palette, job)
+
+  // On an unlimited display, an exchange may have brought in a color that the palette already had.
+  screen.without_repeats()
 }
 
 type Search {

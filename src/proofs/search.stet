@@ -45,3 +45,13 @@ proof fn locked_tiles_are_exact(search: Search, screen: Screen, baseline: Screen
     only_an_exact_tile_has_no_error(screen, job.picture, number)
   }
 }
+
+// The reserved colors are the border and the locked ones, which the search never moves.
+proof fn reserved_colors_stay(palette: [Color], earlier: [Color], job: Job) {
+  require keeps_limits(palette, earlier, job)
+
+  spec reserved = job.reserved_colors()
+  claim if reserved.is_prefix_of(earlier) {
+    reserved.is_prefix_of(palette) and palette[..reserved.size].all_distinct(color => color)
+  }
+}
