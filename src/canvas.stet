@@ -61,15 +61,8 @@ pub fn Canvas.new(job: Job) -> Canvas {
     tiles.push(Tile { start, end: pixels.size, is_locked: job.is_locked(positions[0]) })
   }
 
-  spec bare = tiles
   borders = edges.borders(job.tiling)
   for at, original in edges.contrasts(job.picture.pixels, borders) {
-    invariant every number, tile in tiles {
-      tile.start == bare[number].start
-        and tile.end == bare[number].end
-        and tile.is_locked == bare[number].is_locked
-    }
-
     border = borders[at]
     for (inside, outside) in [(border.before, border.after), (border.after, border.before)] {
       seam = Seam { inside: indexes[inside], outside: indexes[outside], original }

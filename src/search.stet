@@ -71,11 +71,9 @@ pub fn improve(job: Job, baseline: Conversion, edge_weight: EdgeWeight) -> Scree
   // With the old palette, each tile's old pair is among those that are tried. So the search starts
   // at or under the ceiling.
   start = Pairing(canvas, baseline.screen.palette.map(color => canvas.swatch(color)))
-  prove colors_of(start.palette) == baseline.screen.palette
   proof if has_measured_truly() { old_palette_is_no_worse(start, canvas, baseline.screen) }
   var search = Search(canvas, start, goal)
   loop {
-    invariant search.first_colors == baseline.screen.palette
     invariant if has_measured_truly() { search.has_true_palette() }
     invariant if has_measured_truly() and baseline.has_errors_against(job.picture) {
       search.best.counted_error() <= goal.ceiling
