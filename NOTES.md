@@ -1,11 +1,10 @@
 # Notes
 
 ## Open questions
-1. What should happen to a `--border` that the display can't make? Rounding it would break rule 8,
-   and keeping it would break rule 7. For now it's refused like an unmakeable lock, with exit code 1,
-   and its nearest is named.
-2. What should happen if the locked colors fill the palette, and the border isn't one of them? Making
-   room would break rule 2 or 3. For now that's refused too, with exit code 1.
+1. Should OUT be usable when its own name goes through a link that's inside it? If `pics` links to
+   ../art, then `pics/../work` is such a name for the folder work, and so is a link in it to `.`. The
+   runtime trusts no such link unless the program may edit anything, which would lift its guard on
+   rule 6. So for now that's refused after converting, with exit code 2 and "access is denied".
 
 ## Rules that must always hold
 1. No tile shows more than two colors.
@@ -22,7 +21,7 @@
 8. When I give a border, entry 0 of both palettes is exactly that color. If the display can't do
    that, I'm told so and nothing is written.
 9. Without `--border`, every result is byte for byte what it was before that option, except where
-   a later rule says otherwise.
+   rule 10 or 11 says otherwise, or the run was refused for how a file or OUT was named.
 10. A color list gives the same results whichever line ends it has.
 11. Neither palette lists a color twice, whatever the options.
 
@@ -32,6 +31,7 @@
 - In a color list, the blanks are spaces and tabs. Anything else outside a comment is part of a
   word, even a byte order mark. The first bad word is reported, however many words there are, and
   its line's number counts every kind of line end.
+- When a lock or a border is refused for an unmakeable color, that color's nearest is named.
 - If several locked tiles can't be kept, the first is named, going by rows. An unmakeable color in it
   is reported before a third color is. Anything wrong with the locks alone is reported before the
   border is, and an unmakeable border before one that has no room.
@@ -59,9 +59,8 @@
   0.1% or less.
 - No palette is refused for being large, and no tile for being tiny, though they may be slow.
 - An OUT whose name ends in `/` or `/.` acts as it does without that, whether or not it exists yet.
-- An OUT that's a file, or lies below one, is refused before converting, with exit code 2. A damaged
-  picture, a bad list, and a refused lock or border are reported before that. A missing OUT is only
-  made once there are results to save.
+- A damaged picture, a bad list, and a refused lock or border are reported before an OUT that isn't a
+  folder. A missing OUT is only made once there are results to save.
 - A run replaces the eight files in its folder, and leaves any others alone. If it's cut short, some
   of the eight may be missing, but those that are there come from one run. Two runs take turns.
 - If the original or the color list is one of those eight files, through any link, the run is

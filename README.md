@@ -32,10 +32,11 @@ picture and any color list are read wherever their names lead, through any links
 | `--border RRGGBB` | | Puts this color at entry 0 of both palettes, which the display paints its frame with. It's six hex digits, in either case |
 
 Without `--bits` or `--color-list`, the display can make any 24-bit color. With one of them (not
-both), each palette has only makeable colors, and none twice. A color's *nearest* is the makeable
-color least different from it, and a tie goes to the lower RGB number. The old converter runs on each
-pixel's nearest, while the new one chooses among all makeable colors. Both are still measured against
-the true original. A locked tile's colors have to be makeable already.
+both), each palette has only makeable colors. A color's *nearest* is the makeable color least
+different from it, and a tie goes to the lower RGB number. The old converter runs on each pixel's
+nearest, while the new one chooses among all makeable colors. Both are still measured against the
+true original. A locked tile's colors have to be makeable already. On any display, neither palette
+lists a color twice.
 
 The border is one of the `--colors` entries, even if no pixel has it, and tiles may use it like any
 other. The old converter starts its palette with it, and the new one chooses the rest around it. It
@@ -58,7 +59,8 @@ more they differ than they did in the original.
 
 It exits with 1 for a damaged picture, a bad color list, or a lock or a border that the display can't
 keep, and with 2 for a wrong option or a file that can't be read or written. If the files were saved
-but the totals couldn't be printed, it exits with 101, or with 141 for a closed pipe.
+but the totals couldn't be printed, it exits with 101, or with 141 for a closed pipe. An OUT that's a
+file, or lies below one, is refused before converting.
 
 With the defaults, 320×200 pixels take about a second, and 1920×1080 about 90 seconds and 750 MB.
 Large palettes and tiny tiles are slow, and need 50 to 100 bytes for each pair of colors in each tile.
@@ -75,8 +77,9 @@ These hold whatever the C does:
 - **Two colors.** In old.txt and new.txt, no tile has more than two colors, and every color is from
   the palette on the first line.
 - **The palette.** The search stays within `--colors`, keeps every locked color, and leaves any
-  border at entry 0. With `--bits` or `--color-list`, it uses only makeable colors, and none twice.
-  Without them, it may list a color twice.
+  border at entry 0. With `--bits` or `--color-list`, it uses only makeable colors.
+- **No repeats.** The search's palette has no color twice, whatever the options. Dropping a repeat
+  changes no pixel's color.
 - **Codes.** Each entry's code loads exactly its color. In a list, it's the color's first place.
 - **Locks** are refused just when one is outside the picture, a locked tile has an unmakeable color or
   more than two colors, or the locked tiles have more colors than the palette holds.
@@ -92,6 +95,10 @@ These hold whatever the C does:
 - **Your original and your color list.** A file is only removed or replaced once it's been found not
   to be one of those, going by the names that you gave. So a picture that you pipe in, or move during
   the run, isn't protected.
+- **Reading.** package.stet lets the program read anything, so that links work, but the only files
+  whose contents it reads are the picture and the color list.
+- **OUT comes before the slow work.** Converting only starts once OUT has been opened as a folder, or
+  found to be missing.
 
 A proof can't read C. So these suppose that the C measures by the formula above, which is only tested:
 - **The new total error is never more than the old one.**
@@ -107,7 +114,8 @@ Before anything is written, both pictures are measured by the C and checked as f
 that the files are only made from pictures that passed, whatever the C does. Only a fault in the C can
 fail a check, and the program would then stop with a panic.
 - The palette is no larger than `--colors`.
-- With `--bits` or `--color-list`, every entry is makeable, and none is listed twice.
+- No color is listed twice. It's proved that old.txt and new.txt then have no repeat either.
+- With `--bits` or `--color-list`, every entry is makeable.
 - With `--border`, entry 0 is exactly that color. It's proved that old.txt and new.txt then list it
   first.
 - Every pixel of a locked tile has its original color.
@@ -116,7 +124,11 @@ fail a check, and the program would then stop with a panic.
 ## What's only tested
 - All of the C: its measure, its choice of colors, that its own picture passes the checks, and that
   it leaves alone a picture which the display can already show.
-- Reading the picture, the options and the color list, and the wording of refusals.
+- Reading the picture, the options and the color list, including that a list's line ends make no
+  difference. Also the wording of refusals, and which comes first.
+- That links to the picture, the list or OUT, and endings such as `/.`, make no difference, and that
+  nothing is saved through a link that leads out of OUT. NOTES.md has one kind of name that's refused.
+- That a repeated color keeps its first place, and the other entries keep their order.
 - The exit codes, including that 0 means that the files were saved.
 - The two "tile edges" figures that are printed.
 - That the search ends, and that no index or sum goes out of range on the way. Those are guarded, so
@@ -130,8 +142,9 @@ fail a check, and the program would then stop with a panic.
   away from each entry.
 - That the harbor beats a palette rounded by hand with bits 2,2,2, 3,3,2 and 4,4,4, and that those
   and a list of 256 each take under ten seconds.
-- That without `--border` the results are as they were before that option. The script compares the
-  harbor's files with a digest from then.
+- That without `--border` the results are as they were before that option, apart from repeated
+  entries and lists with a CR by itself. The script compares the harbor's files with a digest from
+  then.
 - That the same picture and options give the same files. The compiler does check that converting
   reaches nothing but the C.
 - The heat map's scale, the paths that the files get, and what's left after a disk fault or two runs
