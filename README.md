@@ -60,7 +60,8 @@ more they differ than they did in the original.
 It exits with 1 for a damaged picture, a bad color list, or a lock or a border that the display can't
 keep, and with 2 for a wrong option or a file that can't be read or written. If the files were saved
 but the totals couldn't be printed, it exits with 101, or with 141 for a closed pipe. An OUT that's a
-file, or lies below one, is refused before converting.
+file, or lies below one, is refused before converting. An OUT whose name goes through a link inside
+itself is refused with exit code 2.
 
 With the defaults, 320×200 pixels take about a second, and 1920×1080 about 90 seconds and 750 MB.
 Large palettes and tiny tiles are slow, and need 50 to 100 bytes for each pair of colors in each tile.
@@ -127,7 +128,7 @@ fail a check, and the program would then stop with a panic.
 - Reading the picture, the options and the color list, including that a list's line ends make no
   difference. Also the wording of refusals, and which comes first.
 - That links to the picture, the list or OUT, and endings such as `/.`, make no difference, and that
-  nothing is saved through a link that leads out of OUT. NOTES.md has one kind of name that's refused.
+  nothing is saved through a link that leads out of OUT.
 - That a repeated color keeps its first place, and the other entries keep their order.
 - The exit codes, including that 0 means that the files were saved.
 - The two "tile edges" figures that are printed.

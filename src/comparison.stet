@@ -10,7 +10,7 @@ pub type Comparison {
   pub readonly baseline: Conversion,  // the old converter's
   pub readonly improved: Conversion,
 }
-  // **Rules 2, 3, 7, 8 and 11.** Each palette fits the display, starts with any border and has no
+  // **Rules 2, 3 and 7.** Each palette fits the display, starts with any border and has no
   // color twice, and each locked pixel is unchanged.
   claim @baseline.screen.obeys(@job) and @improved.screen.obeys(@job)
 

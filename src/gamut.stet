@@ -36,7 +36,7 @@ pub spec fn Gamut.is_code_for(self, code: Int, color: Color) -> Bool {
   }
 }
 
-// **Rule 7.** Every entry is makeable, and on a limited display no color is listed twice. On an
+// **Rule 2.** Every entry is makeable, and on a limited display no color is listed twice. On an
 // unlimited one, the search may hold a color twice until it ends.
 pub spec fn Gamut.is_allowed(self, palette: [Color]) -> Bool {
   self is :unlimited

@@ -80,7 +80,7 @@ spec fn color_named(word: [u8]) -> Int? {
   Int(red) * 0x10000 + Int(green) * 0x100 + Int(blue)
 }
 
-// **Rule 7.** The line is the word "codes", and then the code for each of the palette's entries, in
+// **Rule 2.** The line is the word "codes", and then the code for each of the palette's entries, in
 // order.
 spec fn has_codes(line: [u8], palette: [Color], gamut: Gamut) -> Bool {
   listed = words(line)

@@ -116,7 +116,7 @@ pub type Job {
     if is_under(@locks, @tiling, number) { not has_three(colors_in(@picture, @tiling, number)) }
   }
 
-  // **Rule 8.** The display can make the border, and the palette has room for it beside the locks.
+  // **Rule 7.** The display can make the border, and the palette has room for it beside the locks.
   claim if @border is some(color) {
     @gamut.is_makeable(color) and (@locked_colors.has(color) or @locked_colors.size < @palette_size)
   }

@@ -157,7 +157,7 @@ fn run(options: Options) {
       or io.Folder.open_to_read(options.out.path()) failed io.Error { reason: :missing, .. }
   }
 
-  // **Rules 3, 5 and 8.** The files are those of one comparison, of the job that was asked for. A
+  // **Rules 3, 5 and 7.** The files are those of one comparison, of the job that was asked for. A
   // refused lock or border leaves no job, so then nothing is written.
   claim before save(outputs, folder, original, list) {
     folder == options.out.path()

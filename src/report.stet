@@ -54,13 +54,13 @@ pub fn outputs(comparison: Comparison) -> List<Output> {
   claim describe(result[..4], "old", comparison.baseline, comparison.job.gamut)
   claim describe(result[4..], "new", comparison.improved, comparison.job.gamut)
 
-  // **Rule 8,** as the display reads it. The frame has the border's color with either grid.
+  // **Rule 7,** as the display reads it. The frame has the border's color with either grid.
   claim if comparison.job.border is some(border) {
     grid.palette_in(result[0].contents).first() == some(some(Int(border)))
       and grid.palette_in(result[4].contents).first() == some(some(Int(border)))
   }
 
-  // **Rule 11,** as the display reads it. Neither grid lists a color twice.
+  // **Rule 2,** as the display reads it. Neither grid lists a color twice.
   claim grid.palette_in(result[0].contents).all_distinct(color => color)
   claim grid.palette_in(result[4].contents).all_distinct(color => color)
 

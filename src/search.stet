@@ -46,13 +46,13 @@ pub fn improve(job: Job, baseline: Conversion, edge_weight: EdgeWeight) -> Scree
     job.reserved_colors().is_prefix_of(result.palette)
   }
 
-  // **Rule 7.** The display can make every entry.
+  // **Rule 2.** The display can make every entry.
   claim job.gamut.is_allowed(result.palette)
 
-  // **Rule 8.** Entry 0 is the border.
+  // **Rule 7.** Entry 0 is the border.
   claim if job.border is some(border) { result.palette.first() == border }
 
-  // **Rule 11.** No color is listed twice.
+  // **Rule 2.** No color is listed twice.
   claim result.palette.all_distinct(color => color)
 
   // **Rule 3.** Every locked pixel is exact.
