@@ -491,3 +491,67 @@ test "two runs into one folder act as if one ran after the other" with scenarios
     check_concurrent("in.ppm out --colors 2", "in.ppm {each("out", "out/.")} --tile 2x1")
   })
 }
+
+test "with one bit for each channel, tiles may be cut short both ways" with scenarios {
+  with_tool(() => {
+    write_file(
+      "in.ppm",
+      """
+        P3 3 3 255
+        250 10 0  240 0 20  0 10 240
+        10 0 0  230 240 250  20 20 200
+        255 250 240  0 0 10  200 30 30
+        """,
+    )
+    expect run_command("in.ppm out --bits 1,1,1 --colors 3 --tile 2x2 --edges 0")
+      == printed("827,375", "318,625", "280,400", "338,400")
+  })
+}
+
+test "samples are rounded to 8 bits before a lock is held against the list" with scenarios {
+  with_tool(() => {
+    write_file("in.ppm", "P3 # three bits a sample\n4 1\n7\n7 7 7  3 3 3  0 0 0  1 0 6 # the end\n")
+    write_file("grays.hex", "ffffff 6d6d6d 000000\n")
+    options = "--color-list grays.hex --colors 2 --tile 2x1 --edges 0 --lock 0,0"
+    expect run_command("in.ppm out {options}") == printed("201,411", "0", "201,411", "0")
+  })
+}
+
+test "a binary picture's pixels may start with a blank and a #" with scenarios {
+  with_tool(() => {
+    write_file("in.ppm", "P6\n4 1\n255\n #zzz00zzzz0")
+    expect run_command("in.ppm out --bits 2,2,2 --colors 2 --tile 4x1 --edges 0")
+      == printed("48,018", "0", "48,018", "0")
+  })
+}
+
+test "tiles beside a range of locked ones can lose all their edges" with scenarios {
+  with_tool(() => {
+    write_file(
+      "in.ppm",
+      """
+        P3 18 1 255
+        100 100 100  100 100 100  0 0 0  0 0 0  0 0 0  200 200 200
+        200 200 200  90 90 90  30 30 30  30 30 30  30 30 30  30 30 30
+        52 52 52  52 52 52  52 52 52  30 30 30  30 30 30  30 30 30
+        """,
+    )
+    expect run_command("in.ppm out --colors 3 --tile 3x1 --lock 0-1,0")
+      == printed("209,808", "261,288", "202,608", "0")
+  })
+}
+
+test "each kind of bad job is refused with its reason, and makes no folder" with scenarios {
+  with_tool(() => {
+    write_file("in.ppm", "P3\n4 1\n255\n255 255 255  255 0 0  0 0 255  0 0 255\n")
+    write_file("short.ppm", "P3\n2 1\n255\n255 255 255  255 0\n")
+    expect run_command("in.ppm out --lock 0,0")
+      == refusal(1, "tile 0,0 can't be locked: it has 3 colors, and the display allows 2")
+    expect run_command("in.ppm out --colors 2 --tile 2x1 --lock 0,0 --border 0000ff")
+      == refusal(1, "the locked colors fill the palette, and leave no entry for --border")
+    expect run_command("in.ppm out --bits 3,3,2 --border 40c080")
+      == refusal(1, "--border 40c080 isn't makeable, and its nearest is 49b6aa")
+    expect run_command("short.ppm out") == refusal(1, "short.ppm: it ends before its last pixel")
+    expect not scenarios.main_host().edit_disk(disk => disk.is_folder("out"))
+  })
+}
