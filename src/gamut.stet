@@ -36,13 +36,6 @@ pub spec fn Gamut.is_code_for(self, code: Int, color: Color) -> Bool {
   }
 }
 
-// **Rule 2.** Every entry is makeable, and on a limited display no color is listed twice. On an
-// unlimited one, the search may hold a color twice until it ends.
-pub spec fn Gamut.is_allowed(self, palette: [Color]) -> Bool {
-  self is :unlimited
-    or (palette.all_distinct(color => color) and every color in palette { @is_makeable(color) })
-}
-
 // Returns the number to load for a color, or none if the display can't make it.
 pub fn Gamut.code_of(self, color: Color) -> Int? {
   claim (result is not none) == @is_makeable(color)
@@ -59,13 +52,6 @@ pub fn Gamut.can_make(self, color: Color) -> Bool {
   claim result == @is_makeable(color)
 
   @code_of(color) is not none
-}
-
-pub fn Gamut.allows(self, palette: [Color]) -> Bool {
-  claim result == @is_allowed(palette)
-
-  self is :unlimited
-    or every entry, color in palette { @can_make(color) and not palette[..entry].has(color) }
 }
 
 // Returns all the makeable colors, if there are no more than 256.

@@ -2,6 +2,7 @@
 // each pixel. In this form there's no way to give a tile a third color.
 import ./job { Job, is_under }
 import ./legacy { difference }
+import ./palette_rules
 import ./picture { Color, Picture }
 import ./tiling { Tiling, sum_by_tiles }
 
@@ -129,20 +130,13 @@ pub spec fn Screen.keeps_locks(self, job: Job) -> Bool {
   }
 }
 
-// Returns whether the screen has the job's shape, a palette that the display can hold, no color
-// twice, any border at entry 0, and the original color in every locked pixel.
+// Returns whether the screen has the job's shape, a palette that's allowed, and the original color
+// in every locked pixel.
 pub fn Screen.obeys(self, job: Job) -> Bool {
   claim result
-    == (@tiling == job.tiling
-      and @palette.size <= job.palette_size
-      and job.gamut.is_allowed(@palette)
-      and @palette.all_distinct(color => color)
-      and (job.border is none or @palette.first() == job.border)
-      and @keeps_locks(job))
+    == (@tiling == job.tiling and palette_rules.is_allowed(@palette, job) and @keeps_locks(job))
 
-  if @tiling != job.tiling or @palette.size > job.palette_size { return false }
-  if not job.gamut.allows(@palette) or Set.of(@palette).size < @palette.size { return false }
-  if job.border is some(border) and @palette.first() != border { return false }
+  if @tiling != job.tiling or not palette_rules.passes_check(@palette, job) { return false }
   shown = @picture().pixels
   every position, original in job.picture.pixels {
     shown[position] == original or not job.is_locked(position)

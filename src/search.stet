@@ -10,6 +10,7 @@ import ./exchange { best_exchange, exchanged, is_open }
 import ./job { Job }
 import ./legacy { has_measured_truly }
 import ./pairing { Pairing, best_is_unbeaten, colors_of, is_true }
+import ./palette_rules { is_allowed, is_allowed_in_search, keeps_reserved_colors, may_try }
 import ./picture { Color }
 import ./screen { Screen, only_an_exact_tile_has_no_error, tile_errors_add_up }
 
@@ -23,37 +24,14 @@ fn is_last_round(job: Job, edge_weight: EdgeWeight, before: Int, after: Int) -> 
   before - after <= if is_exhaustive { 0 } else { before / least_gain }
 }
 
-// The palette fits the display, and has an earlier one's border and locked colors at the same
-// entries.
-spec fn keeps_limits(palette: [Color], earlier: [Color], job: Job) -> Bool {
-  earlier.size <= palette.size <= job.palette_size and every entry, color in earlier {
-    is_border = entry == 0 and job.border is not none
-    palette[entry] == color or not (is_border or job.locked_colors.has(color))
-  }
-}
-
 pub fn improve(job: Job, baseline: Conversion, edge_weight: EdgeWeight) -> Screen {
   proved require baseline.screen.obeys(job)
 
-  // **Rule 2.** The palette stays within its size, and keeps each locked color.
-  claim result.tiling == job.tiling and result.palette.size <= job.palette_size
-  claim every color in baseline.screen.palette {
-    if job.locked_colors.has(color) { result.palette.has(color) }
-  }
+  claim result.tiling == job.tiling
 
-  // If the old palette starts with the border and the locked colors, they stay where they were.
-  claim if job.reserved_colors().is_prefix_of(baseline.screen.palette) {
-    job.reserved_colors().is_prefix_of(result.palette)
-  }
-
-  // **Rule 2.** The display can make every entry.
-  claim job.gamut.is_allowed(result.palette)
-
-  // **Rule 7.** Entry 0 is the border.
-  claim if job.border is some(border) { result.palette.first() == border }
-
-  // **Rule 2.** No color is listed twice.
-  claim result.palette.all_distinct(color => color)
+  // **Rules 2 and 7.**
+  claim is_allowed(result.palette, job)
+  claim keeps_reserved_colors(result.palette, baseline.screen.palette, job)
 
   // **Rule 3.** Every locked pixel is exact.
   claim if has_measured_truly() { result.keeps_locks(job) }
@@ -87,10 +65,15 @@ pub fn improve(job: Job, baseline: Conversion, edge_weight: EdgeWeight) -> Scree
 
   screen = search.screen()
   proof if has_measured_truly() { locked_tiles_are_exact(search, screen, baseline.screen) }
-  proof reserved_colors_stay(screen.palette, baseline.screen.palette, job)
+  proof reserved_colors_stay(screen.palette, baseline.screen, job)
 
-  // On an unlimited display, an exchange may have brought in a color that the palette already had.
-  screen.without_repeats()
+  // `may_try` lets a repeat in on an unlimited display.
+  finished = screen.without_repeats()
+  prove every color in finished.palette {
+    screen.palette.has(color) and job.gamut.is_makeable(color)
+  }
+
+  finished
 }
 
 type Search {
@@ -100,8 +83,7 @@ type Search {
   score: Int,
   first_colors: ProofOnly<List<Color>>,  // the palette that it started from
 }
-  claim keeps_limits(colors_of(@best.pairing.palette), @first_colors, @canvas.job)
-  claim @canvas.job.gamut.is_allowed(colors_of(@best.pairing.palette))
+  claim is_allowed_in_search(colors_of(@best.pairing.palette), @first_colors, @canvas.job)
   claim @best.is_for(@canvas)
   claim every method {
     @canvas == old @canvas
@@ -114,8 +96,7 @@ type Search {
 spec fn Search.has_true_palette(self) -> Bool { is_true(@best.pairing.palette, @canvas) }
 
 fn Search.new(take canvas: Canvas, take start: Pairing, goal: Goal) -> Search {
-  proved require start.is_for(canvas), start.palette.size <= canvas.job.palette_size
-  proved require canvas.job.gamut.is_allowed(colors_of(start.palette))
+  proved require start.is_for(canvas), is_allowed(colors_of(start.palette), canvas.job)
   claim result.first_colors == colors_of(old start.palette)
   claim result.canvas == old canvas and result.goal == goal and result.best.pairing == old start
   claim if old start.error <= goal.ceiling { result.best.counted_error() <= goal.ceiling }
@@ -165,9 +146,9 @@ fn Search.try_exchange(edit self, job: Job, entry: Size, take newcomer: Frozen<S
   }
 
   if @best.pairing.palette.get(entry)?.color == newcomer.color { return }
-  palette = exchanged(@best.pairing.palette, entry, newcomer)
-  if not job.gamut.allows(palette.map(swatch => swatch.color)) { return }
-  pairing = Pairing(@canvas, palette)
+  colors = @best.pairing.palette.map(swatch => swatch.color)
+  if not may_try(newcomer.color, colors, job.gamut) { return }
+  pairing = Pairing(@canvas, exchanged(@best.pairing.palette, entry, newcomer))
   trial = Draft(@canvas, pairing, @goal)
   score = trial.score(@canvas, @goal)
   if score < @score and trial.error() <= @goal.ceiling {

@@ -1,8 +1,9 @@
 import ./bits { Bits }
 import ./gamut { Gamut }
+import ./job { PaletteSize }
 import ./legacy { Legacy }
 import ./model
-import ./picture { Picture }
+import ./picture { Length, Picture, rgb }
 import ./samples { Board, Recipe, lock_at, sketch, sketch_job }
 import ./tiling { TileSize }
 
@@ -53,6 +54,32 @@ test "a picture that already fits doesn't have its palette weighed again for eac
 test "a blend is rounded to a color that the display can make" {
   job = sketch_job("rrppb rrppb", 2, gamut: :listed([0xff0000, 0xff2020, 0xff1212, 0x0000ff]))
   expect improved(job).pixels[..5] == [0xff1212, 0xff1212, 0xff1212, 0xff1212, 0x0000ff]
+}
+
+// Returns the new picture's total error for a row of grays.
+fn error_for_grays(
+  grays: [u8],
+  tile_width: Length,
+  palette_size: PaletteSize,
+  edge_weight: EdgeWeight,
+  gamut: Gamut,
+) -> Int {
+  pixels = grays.map(gray => rgb(gray, gray, gray))
+  picture = Picture { width: pixels.size, height: 1, pixels }
+  job = Job(picture, TileSize { width: tile_width, height: 1 }, palette_size, [], gamut)
+  screen = improve(job, Conversion.measure(job, legacy.convert(job)), edge_weight)
+  model.total_error(job, screen.picture().pixels)
+}
+
+test "on an unlimited display, the search may go by way of a repeated color" {
+  // If repeats were barred, this would be 99.
+  expect error_for_grays([18, 7, 7, 1, 0, 6, 22], 3, 5, 50, :unlimited) == 90
+}
+
+test "on a limited display, the search never tries a repeated color" {
+  // If repeats were permitted, this would be 144.
+  gamut = Gamut.bits(Bits { red: 8, green: 8, blue: 8 })
+  expect error_for_grays([1, 18, 2, 15, 30, 16, 23, 24], 3, 6, 10_000, gamut) == 63
 }
 
 // Tries every addition and exchange in full.

@@ -46,12 +46,14 @@ proof fn locked_tiles_are_exact(search: Search, screen: Screen, baseline: Screen
   }
 }
 
-// The reserved colors are the border and the locked ones, which the search never moves.
-proof fn reserved_colors_stay(palette: [Color], earlier: [Color], job: Job) {
-  require keeps_limits(palette, earlier, job)
+// The reserved colors are the border and the locked ones. The old palette has them all, and the
+// search never moves them.
+proof fn reserved_colors_stay(palette: [Color], baseline: Screen, job: Job) {
+  require baseline.obeys(job), is_allowed_in_search(palette, baseline.palette, job)
 
   spec reserved = job.reserved_colors()
-  claim if reserved.is_prefix_of(earlier) {
+  claim every color in reserved { palette.has(color) }
+  claim if reserved.is_prefix_of(baseline.palette) {
     reserved.is_prefix_of(palette) and palette[..reserved.size].all_distinct(color => color)
   }
 }
