@@ -54,7 +54,7 @@ A code is the number to load for an entry. With `--bits` it's the three levels p
 highest, so under 3,3,2 ffdbaa is 250. With a list it's the color's first place there, from 0.
 
 A pixel's error is 2r² + 4g² + 3b², where r, g and b are how far its red, green and blue are from the
-original's. "Tile edges" adds up, for each two pixels that touch across a tile's border, how much
+original's. "Tile edges" adds up, for each two pixels that touch but are in different tiles, how much
 more they differ than they did in the original.
 
 It exits with 1 for a damaged picture, a bad color list, or a lock or a border that the display can't

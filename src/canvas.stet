@@ -6,11 +6,13 @@ import ./legacy { Difference, Legacy, are_differences_from, has_measured_truly }
 import ./picture { Color }
 import ./tiling { Tiling }
 
-// The indexes of a pixel in a tile and of its neighbor in another, and how much they differ.
-pub data Seam { inside: Size, outside: Size, original: Difference }
+// A seam as one of its two tiles sees it: the indexes of that tile's pixel and of the other's, and
+// how much they differ in the original.
+pub data SeamSide { inside: Size, outside: Size, original: Difference }
 
 // Its pixels have the indexes `start..end`.
-pub data Tile { start: Size, end: Size, is_locked: Bool, seams: List<Seam> = [] } where start <= end
+pub data Tile { start: Size, end: Size, is_locked: Bool, seam_sides: List<SeamSide> = [] }
+  where start <= end
 
 pub type Canvas {
   pub readonly tiling: Tiling,
@@ -61,12 +63,12 @@ pub fn Canvas.new(job: Job) -> Canvas {
     tiles.push(Tile { start, end: pixels.size, is_locked: job.is_locked(positions[0]) })
   }
 
-  borders = edges.borders(job.tiling)
-  for at, original in edges.contrasts(job.picture.pixels, borders) {
-    border = borders[at]
-    for (inside, outside) in [(border.before, border.after), (border.after, border.before)] {
-      seam = Seam { inside: indexes[inside], outside: indexes[outside], original }
-      tiles[job.tiling.tile_at(inside)].seams.push(seam)
+  seams = edges.seams(job.tiling)
+  for at, original in edges.contrasts(job.picture.pixels, seams) {
+    seam = seams[at]
+    for (inside, outside) in [(seam.before, seam.after), (seam.after, seam.before)] {
+      side = SeamSide { inside: indexes[inside], outside: indexes[outside], original }
+      tiles[job.tiling.tile_at(inside)].seam_sides.push(side)
     }
   }
 

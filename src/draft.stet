@@ -1,5 +1,5 @@
 // Chooses the tiles' pairs for one palette, accepting a little more error for less visible edges.
-import ./canvas { Canvas, Seam, Tile }
+import ./canvas { Canvas, SeamSide, Tile }
 import ./edges { added_contrast }
 import ./legacy { Difference, Legacy }
 import ./pairing { Choice, Pairing, colors_of, drawn_tile_error, is_accurate, is_drawn, is_true }
@@ -102,13 +102,13 @@ fn Draft.better_choice(self, number: Size, tile: Tile, goal: Goal, max_error: In
 }
 
 fn Draft.tile_score(self, tile: Tile, choice: Choice, goal: Goal) -> Int {
-  edges = tile.seams.sum(seam => @edge_at(seam, @pairing.nearer(choice.pair, seam.inside)))
+  edges = tile.seam_sides.sum(side => @edge_at(side, @pairing.nearer(choice.pair, side.inside)))
   goal.score(choice.error, edges)
 }
 
 // Returns the contrast that's added at a seam if its inside pixel shows this entry.
-fn Draft.edge_at(self, seam: Seam, entry: Size) -> Int {
-  added_contrast(seam.original, @contrasts[entry][@entries[seam.outside]])
+fn Draft.edge_at(self, side: SeamSide, entry: Size) -> Int {
+  added_contrast(side.original, @contrasts[entry][@entries[side.outside]])
 }
 
 fn Draft.paint(edit self, number: Size, tile: Tile) {
@@ -117,9 +117,9 @@ fn Draft.paint(edit self, number: Size, tile: Tile) {
 }
 
 pub fn Draft.score(self, canvas: Canvas, goal: Goal) -> Int {
-  // Each border is a seam of both its tiles.
+  // Each seam is counted from both its sides.
   edges_twice = canvas.tiles.sum(tile => {
-    tile.seams.sum(seam => @edge_at(seam, @entries[seam.inside]))
+    tile.seam_sides.sum(side => @edge_at(side, @entries[side.inside]))
   })
 
   goal.score(@error(), edges_twice / 2)

@@ -4,30 +4,30 @@ import ./picture { Color }
 import ./tiling { Tiling }
 
 // The positions of two pixels that touch, and are in different tiles.
-pub data Border { before: Size, after: Size }
+pub data Seam { before: Size, after: Size }
 
-pub fn borders(tiling: Tiling) -> List<Border> {
-  var found = List<Border>()
+pub fn seams(tiling: Tiling) -> List<Seam> {
+  var found = List<Seam>()
   for position in 0..tiling.pixel_count() {
     x = position % tiling.width
     y = position / tiling.width
     if x > 0 and x % tiling.tile.width == 0 {
-      found.push(Border { before: position - 1, after: position })
+      found.push(Seam { before: position - 1, after: position })
     }
 
     if y > 0 and y % tiling.tile.height == 0 {
-      found.push(Border { before: position - tiling.width, after: position })
+      found.push(Seam { before: position - tiling.width, after: position })
     }
   }
 
   found
 }
 
-// Returns the difference across each border.
-pub fn contrasts(pixels: [Color], across: [Border]) -> List<Difference> {
+// Returns the difference across each seam.
+pub fn contrasts(pixels: [Color], across: [Seam]) -> List<Difference> {
   Legacy.differences(
-    across.map(border => pixels[border.before]),
-    across.map(border => pixels[border.after]),
+    across.map(seam => pixels[seam.before]),
+    across.map(seam => pixels[seam.after]),
   )
 }
 
@@ -37,7 +37,7 @@ pub fn added_contrast(original: Difference, shown: Difference) -> Int {
 }
 
 pub fn total(tiling: Tiling, original: [Color], shown: [Color]) -> Int {
-  across = borders(tiling)
+  across = seams(tiling)
   originals = contrasts(original, across)
   var sum = 0
   for at, contrast in contrasts(shown, across) { sum += added_contrast(originals[at], contrast) }
