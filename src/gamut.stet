@@ -54,6 +54,28 @@ pub fn Gamut.can_make(self, color: Color) -> Bool {
   @code_of(color) is not none
 }
 
+// A color that the artist asked for and the display can't make, and the nearest that it can.
+pub data Unmakeable { color: Color, nearest: Color }
+
+// `subject` says what the color was wanted for.
+pub fn Unmakeable.message(self, subject: LogLine) -> LogLine {
+  (wanted, offered) = (Int(@color).hex(6), Int(@nearest).hex(6))
+  "{subject} {wanted} isn't makeable, and its nearest is {offered}"
+}
+
+pub spec fn Unmakeable.is_true(self, gamut: Gamut) -> Bool {
+  not gamut.is_makeable(@color) and if has_measured_truly() { gamut.is_nearest(@nearest, @color) }
+}
+
+// Returns none if the display can make the color.
+pub fn Gamut.refusal(self, color: Color) -> Unmakeable? {
+  claim (result is none) == @is_makeable(color)
+  claim if result is some(refusal) { refusal.color == color and refusal.is_true(self) }
+
+  if @can_make(color) { return none }
+  Unmakeable { color, nearest: @nearest([color])[0] }
+}
+
 // Returns all the makeable colors, if there are no more than 256.
 pub fn Gamut.few_colors(self) -> List<Color>? {
   match self {

@@ -1,7 +1,6 @@
 // What both converters are asked to do: a picture, the display's limits, and the artist's locks and
 // border.
-import ./gamut { Gamut }
-import ./legacy { has_measured_truly }
+import ./gamut { Gamut, Unmakeable }
 import ./picture { Color, Picture, parse_color }
 import ./tiling { TileSize, Tiling }
 
@@ -41,7 +40,7 @@ pub Lock is FromText {
 // Why the display can't keep a set of locks.
 pub type BadLock =
   | outside(columns: Int, rows: Int)  // These are how many the picture has.
-  | unmakeable(column: Int, row: Int, color: Color, nearest: Color)
+  | unmakeable(column: Int, row: Int, refusal: Unmakeable)
   | crowded_tile(column: Int, row: Int, colors: Int)
   | crowded_palette(colors: Int)
 
@@ -50,10 +49,7 @@ pub BadLock is Shown {
     match self {
       :outside(columns, rows) =>
         "a lock is outside the picture, whose last tile is {columns - 1},{rows - 1}"
-      :unmakeable(column, row, color, nearest) => {
-        (wanted, offered) = (Int(color).hex(6), Int(nearest).hex(6))
-        "tile {column},{row} can't be locked: {wanted} isn't makeable, and its nearest is {offered}"
-      }
+      :unmakeable(column, row, refusal) => refusal.message("tile {column},{row} can't be locked:")
       :crowded_tile(column, row, colors) =>
         "tile {column},{row} can't be locked: it has {colors} colors, and the display allows 2"
       :crowded_palette(colors) =>
@@ -76,15 +72,12 @@ pub Border is FromText {
 }
 
 // Why the display can't have a border.
-pub type BadBorder = unmakeable_border(color: Color, nearest: Color) | no_room_for_border
+pub type BadBorder = unmakeable_border(Unmakeable) | no_room_for_border
 
 pub BadBorder is Shown {
   fn text(self) -> LogLine {
     match self {
-      :unmakeable_border(color, nearest) => {
-        (wanted, offered) = (Int(color).hex(6), Int(nearest).hex(6))
-        "--border {wanted} isn't makeable, and its nearest is {offered}"
-      }
+      :unmakeable_border(refusal) => refusal.message("--border")
       :no_room_for_border => "the locked colors fill the palette, and leave no entry for --border"
     }
   }
@@ -174,11 +167,10 @@ pub fn Job.new(
     lock.columns.last >= cut.columns() or lock.rows.last >= cut.rows()
   }
 
-  claim if fails :unmakeable(column, row, color, nearest) {
+  claim if fails :unmakeable(column, row, refusal) {
     is_under(locks, cut, row * cut.columns() + column)
-      and colors_in(picture, cut, row * cut.columns() + column).has(color)
-      and not gamut.is_makeable(color)
-      and if has_measured_truly() { gamut.is_nearest(nearest, color) }
+      and colors_in(picture, cut, row * cut.columns() + column).has(refusal.color)
+      and refusal.is_true(gamut)
   }
 
   claim if fails :crowded_tile(column, row, _) {
@@ -192,11 +184,7 @@ pub fn Job.new(
     }
   }
 
-  claim if fails :unmakeable_border(color, nearest) {
-    border == color
-      and not gamut.is_makeable(color)
-      and if has_measured_truly() { gamut.is_nearest(nearest, color) }
-  }
+  claim if fails :unmakeable_border(refusal) { border == refusal.color and refusal.is_true(gamut) }
 
   claim if fails :no_room_for_border {
     border is not none and any colors: Set<Color> {
@@ -232,9 +220,7 @@ pub fn Job.new(
     colors = Set.of(positions.map(position => picture.pixels[position]))
     prove every color in colors { colors_in(picture, tiling, number).has(color) }
     for color in colors {
-      if not gamut.can_make(color) {
-        fail BadLock.unmakeable(column, row, color, gamut.nearest([color])[0])
-      }
+      if gamut.refusal(color) is some(refusal) { fail BadLock.unmakeable(column, row, refusal) }
     }
 
     prove if colors.size > 2 { has_three(colors_in(picture, tiling, number)) } by {
@@ -248,10 +234,7 @@ pub fn Job.new(
 
   if locked_colors.size > palette_size { fail BadLock.crowded_palette(locked_colors.size) }
   if border is some(color) {
-    if not gamut.can_make(color) {
-      fail BadBorder.unmakeable_border(color, gamut.nearest([color])[0])
-    }
-
+    if gamut.refusal(color) is some(refusal) { fail BadBorder.unmakeable_border(refusal) }
     if locked_colors.size == palette_size and not locked_colors.has(color) {
       fail BadBorder.no_room_for_border
     }

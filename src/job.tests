@@ -23,13 +23,9 @@ test "a lock that the display can't keep is refused" {
 test "a locked color has to be makeable, and other colors don't" {
   gamut = Gamut.listed("krw".bytes.map(ink))
   expect sketch_job("kpkr kpkr", 2, [lock_at(1, 0)], gamut).locked_colors == "kr".bytes.map(ink)
-  expect sketch_job("kk kk kp", 2, [lock_at(0, 1)], gamut) fails :unmakeable(
-    0,
-    1,
-    0xff2020,
-    0xff0000,
-  )
-  expect sketch_job("kr wp", 4, [lock_at(0, 0)], gamut) fails :unmakeable(0, 0, 0xff2020, 0xff0000)
+  pink = Unmakeable { color: 0xff2020, nearest: 0xff0000 }
+  expect sketch_job("kk kk kp", 2, [lock_at(0, 1)], gamut) fails :unmakeable(0, 1, pink)
+  expect sketch_job("kr wp", 4, [lock_at(0, 0)], gamut) fails :unmakeable(0, 0, pink)
 }
 
 test "locks are refused just when the display can't keep them" (
@@ -52,7 +48,7 @@ test "locks are refused just when the display can't keep them" (
   job = Job(planned.picture, planned.tiling.tile, palette_size, locks, gamut) catch reason {
     match reason {
       :outside(_, _) => expect locked.size < covered.size
-      :unmakeable(column, row, color, nearest) => {
+      :unmakeable(column, row, Unmakeable { color, nearest }) => {
         expect covered.has((column, row)) and tiles[(column, row)].has(color)
         expect nearest != color and nearest == model.nearest_makeable(gamut, color)
       }
@@ -75,7 +71,8 @@ test "locks are refused just when the display can't keep them" (
 test "a border has to be makeable" {
   gamut = Gamut.listed("krw".bytes.map(ink))
   expect sketch_job("kp", 2, [], gamut, ink('w')).border == ink('w')
-  expect sketch_job("kp", 2, [], gamut, ink('p')) fails :unmakeable_border(0xff2020, 0xff0000)
+  pink = Unmakeable { color: 0xff2020, nearest: 0xff0000 }
+  expect sketch_job("kp", 2, [], gamut, ink('p')) fails :unmakeable_border(pink)
 }
 
 test "a border needs an entry of its own, unless it's a locked color" {
@@ -89,7 +86,7 @@ test "a bad lock is reported first, then an unmakeable border, and then a lack o
   gamut = Gamut.listed("krw".bytes.map(ink))
   locks = [lock_at(0, 0), lock_at(1, 0)]
   expect sketch_job("kwr", 2, locks, gamut, ink('p')) fails :crowded_palette(3)
-  expect sketch_job("kwk", 2, locks, gamut, ink('p')) fails :unmakeable_border(_, _)
+  expect sketch_job("kwk", 2, locks, gamut, ink('p')) fails :unmakeable_border(_)
 }
 
 test "a lock is read as a column and a row, or ranges of them" {
