@@ -1,8 +1,9 @@
 // A job's pixels, rearranged for the search so that each tile's are side by side. A pixel's place
 // in this order is its index, as opposed to its position in the picture.
 import ./edges
-import ./job { Job, is_under }
+import ./job { Job }
 import ./legacy { Difference, Legacy, are_differences_from, has_measured_truly }
+import ./lock { is_under }
 import ./picture { Color }
 import ./tiling { Tiling }
 

@@ -9,7 +9,8 @@ import ./color_list { BadList }
 import ./comparison { Comparison }
 import ./draft { EdgeWeight }
 import ./gamut { Gamut }
-import ./job { BadBorder, BadLock, Border, Job, Lock, PaletteSize }
+import ./job { BadBorder, Border, Job, PaletteSize }
+import ./lock { BadLock, Lock }
 import ./ppm
 import ./report { Output }
 import ./tiling { TileSize }

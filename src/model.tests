@@ -1,6 +1,7 @@
 // Slow, plain versions of the rules, for the tests. They share no code with the program.
 import ./gamut { Gamut }
-import ./job { Job, Lock }
+import ./job { Job }
+import ./lock { Lock }
 import ./picture { Color }
 
 pub fn difference(a: Color, b: Color) -> Int {

@@ -2,7 +2,8 @@
 import random
 import ./bits { Bits }
 import ./gamut { Gamut }
-import ./job { Job, Lock, PaletteSize, Span }
+import ./job { Job, PaletteSize }
+import ./lock { Lock, Span }
 import ./model
 import ./picture { Color, Picture }
 import ./tiling { TileSize }

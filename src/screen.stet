@@ -1,7 +1,8 @@
 // A picture as the display holds it: one palette, two of its entries for each tile, and a bit for
 // each pixel. In this form there's no way to give a tile a third color.
-import ./job { Job, is_under }
+import ./job { Job }
 import ./legacy { difference }
+import ./lock { is_under }
 import ./palette_rules
 import ./picture { Color, Picture }
 import ./tiling { Tiling, sum_by_tiles }
