@@ -1,39 +1,15 @@
 // What both converters are asked to do: a picture, the display's limits, and the artist's locks and
 // border.
-import ./gamut { Gamut, Unmakeable }
+import ./border { check_border }
+import ./gamut { Gamut }
 import ./lock {
   BadLock, Lock, are_locked_colors, check_locks, fit_their_tiles, is_covered, is_locked_color,
   is_under, reach_outside,
 }
-import ./picture { Color, Picture, parse_color }
+import ./picture { Color, Picture }
 import ./tiling { TileSize, Tiling }
 
 pub type PaletteSize = Int where it >= 2, "must be at least 2"
-
-// The color of the frame around the picture, as the artist gives it.
-pub data Border { color: Color }
-
-pub Border is Shown {
-  fn text(self) -> Text { Int(@color).hex(6) }
-}
-
-pub Border is FromText {
-  misfit = "must be six hex digits, such as 000000 or FFaa00"
-
-  fn read(text: Str) -> Border? { Border { color: try parse_color(text) } }
-}
-
-// Why the display can't have a border.
-pub type BadBorder = unmakeable_border(Unmakeable) | no_room_for_border
-
-pub BadBorder is Shown {
-  fn text(self) -> LogLine {
-    match self {
-      :unmakeable_border(refusal) => refusal.message("--border")
-      :no_room_for_border => "the locked colors fill the palette, and leave no entry for --border"
-    }
-  }
-}
 
 pub type Job {
   pub readonly picture: Picture,
@@ -80,7 +56,6 @@ pub fn Job.new(
   claim (fails :outside(_, _)) == reach_outside(locks, cut)
   claim if fails BadLock(reason) { reason.is_true(locks, picture, cut, palette_size, gamut) }
   claim if fails :unmakeable_border(refusal) { border == refusal.color and refusal.is_true(gamut) }
-
   claim if fails :no_room_for_border {
     border is not none and any colors: Set<Color> {
       colors.size == palette_size and every color in colors {
@@ -91,13 +66,7 @@ pub fn Job.new(
 
   tiling = Tiling { width: picture.width, height: picture.height, tile }
   locked_colors = check_locks(locks, picture, tiling, palette_size, gamut)
-  if border is some(color) {
-    if gamut.refusal(color) is some(refusal) { fail BadBorder.unmakeable_border(refusal) }
-    if locked_colors.size == palette_size and not locked_colors.has(color) {
-      fail BadBorder.no_room_for_border
-    }
-  }
-
+  if border is some(color) { check_border(color, locked_colors, palette_size, gamut) }
   Job { picture, tiling, palette_size, gamut, locks, locked_colors: locked_colors.keys(), border }
 }
 

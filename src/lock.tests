@@ -1,5 +1,6 @@
 import random
-import ./job { BadBorder, Job }
+import ./border { BadBorder }
+import ./job { Job }
 import ./model
 import ./samples { Board, Recipe, ink, lock_at, random_lock, sketch_job }
 

@@ -5,11 +5,12 @@
 import cli
 import io
 import ./bits { Bits }
+import ./border { BadBorder, Border }
 import ./color_list { BadList }
 import ./comparison { Comparison }
 import ./draft { EdgeWeight }
 import ./gamut { Gamut }
-import ./job { BadBorder, Border, Job, PaletteSize }
+import ./job { Job, PaletteSize }
 import ./lock { BadLock, Lock }
 import ./ppm
 import ./report { Output }
