@@ -12,8 +12,9 @@ import ./draft { EdgeWeight }
 import ./gamut { Gamut }
 import ./job { Job, PaletteSize }
 import ./lock { BadLock, Lock }
+import ./out_folder { Input, WouldOverwrite, save }
 import ./ppm
-import ./report { Output }
+import ./report
 import ./tiling { TileSize }
 
 // Fits a picture to a display that has a small palette, and two colors in each tile.
@@ -46,76 +47,10 @@ claim never uses files except [io.read, io.Folder.open_to_read, save]
 claim never uses save except [run]
 claim never uses io.read except [run]
 
-data WouldOverwrite { input: LogLine, name: Text }
-
-fn place_of(output: Output, folder: Path) -> Path { "{folder}/{output.name}" }
-
-// Fails if it's a file, or lies below one. A missing folder is left for `save` to make.
-fn check_folder(folder: Path) {
-  _ = io.Folder.open_to_read(folder) catch io.Error { reason: :missing, .. } {}
-}
-
-fn save(outputs: [Output], folder: Path, original: Path, list: Path?) {
-  // **Rule 6.** Nothing is removed or replaced until it's known not to be the original or the list.
-  claim before io.remove(path, _) { io.is_same_file(original, path) returned false }
-  claim before io.save(path, _, _) { io.is_same_file(original, path) returned false }
-  claim before io.remove(path, _) {
-    if list is some(listed) { io.is_same_file(listed, path) returned false }
-  }
-
-  claim before io.save(path, _, _) {
-    if list is some(listed) { io.is_same_file(listed, path) returned false }
-  }
-
-  claim never uses files except [
-    io.is_same_file,
-    io.make_folders,
-    io.Folder.open_to_edit,
-    io.Folder.lock,
-    io.remove,
-    io.save,
-  ]
-
-  // Each output is saved under its own name, and nothing else is saved.
-  claim before io.save(path, contents, _) {
-    any output in outputs {
-      path == place_of(output, folder) and contents == output.contents
-    }
-  }
-
-  claim if succeeds {
-    every output in outputs {
-      io.save(place_of(output, folder), output.contents) returned _
-    }
-  }
-
-  // The folder's other files are left alone.
-  claim before io.remove(path, _) {
-    any output in outputs { path == place_of(output, folder) }
-  }
-
-  // **Rule 5.** All of an earlier run's files are gone before any is saved. So if this run is cut
-  // short, its grids aren't left beside that one's error maps.
-  claim before io.save(_, _, _) {
-    every output in outputs { io.remove(place_of(output, folder)) returned _ }
-  }
-
-  io.make_folders(folder)
-
-  // Two runs take turns, so that the folder doesn't end up with some files from each.
-  _lock = io.Folder.open_to_edit(folder).lock()
-  for output in outputs {
-    if io.is_same_file(original, place_of(output, folder)) {
-      fail WouldOverwrite { input: "picture", name: output.name }
-    }
-
-    if list is some(listed) and io.is_same_file(listed, place_of(output, folder)) {
-      fail WouldOverwrite { input: "color list", name: output.name }
-    }
-  }
-
-  for output in outputs { io.remove(place_of(output, folder)) }
-  for output in outputs { io.save(place_of(output, folder), output.contents) }
+fn Options.inputs(self) -> List<Input> {
+  picture = Input { role: "picture", path: @picture.path() }
+  list = @color_list else return [picture]
+  [picture, Input { role: "color list", path: list.path() }]
 }
 
 fn read_gamut(options: Options) -> Gamut {
@@ -147,6 +82,13 @@ spec fn is_asked_for(job: Job, options: Options) -> Bool {
     }
 }
 
+// The inputs are the picture and any color list.
+spec fn are_named_by(inputs: [Input], options: Options) -> Bool {
+  inputs.size <= 2
+    and inputs.get(0)?.path == options.picture.path()
+    and inputs.get(1)?.path == options.color_list?.path()
+}
+
 fn run(options: Options) {
   // The limits let it read anything, but it only reads the files that it was given.
   claim before io.read(path, _) {
@@ -161,10 +103,9 @@ fn run(options: Options) {
 
   // **Rules 3, 5 and 7.** The files are those of one comparison, of the job that was asked for. A
   // refused lock or border leaves no job, so then nothing is written.
-  claim before save(outputs, folder, original, list) {
+  claim before save(outputs, folder, inputs) {
     folder == options.out.path()
-      and original == options.picture.path()
-      and list == options.color_list?.path()
+      and are_named_by(inputs, options)
       and any Comparison.new(_, edges) returned comparison {
         edges == options.edges
           and is_asked_for(comparison.job, options)
@@ -185,10 +126,10 @@ fn run(options: Options) {
   picture = ppm.decode(io.read(options.picture.path()))
   gamut = read_gamut(options)
   job = Job(picture, options.tile, options.colors, options.locks, gamut, options.border?.color)
-  check_folder(options.out.path())
+  out_folder.check(options.out.path())
   comparison = Comparison(job, options.edges)
   outputs = report.outputs(comparison)
-  save(outputs, options.out.path(), options.picture.path(), options.color_list?.path())
+  save(outputs, options.out.path(), options.inputs())
   Console.print(report.summary(comparison))
 }
 
@@ -200,10 +141,7 @@ fn main() -> u8 {
       BadList(reason) => io.report(1, "two-colors: {reason}")
       BadLock(reason) => io.report(1, "two-colors: {reason}")
       BadBorder(reason) => io.report(1, "two-colors: {reason}")
-      WouldOverwrite(clash) => io.report(
-        2,
-        "two-colors: the {clash.input} is {clash.name} in OUT, and would be overwritten",
-      )
+      WouldOverwrite(reason) => io.report(2, "two-colors: {reason}")
       io.Error(reason) => io.report(2, "two-colors: {reason}")
     }
   }
