@@ -52,7 +52,7 @@ test "a picture that the display can already show comes back unchanged" (
   expect comparison.improved.screen.picture() == job.picture
 }
 
-test "so does one that the display can show beside its border" (
+test "a picture that the display can show beside its border comes back unchanged" (
   recipe: Recipe,
   board: Board,
   edge_weight: EdgeWeight,

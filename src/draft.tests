@@ -1,12 +1,13 @@
 import sim
 import ./job { Job }
 import ./model
+import ./pairing { pairing_of }
 import ./picture { Color, Picture }
 import ./samples { Recipe, lock_at }
 import ./tiling { TileSize }
 
 fn draft_for(canvas: Canvas, colors: [Color], goal: Goal) -> Draft {
-  Draft(canvas, Pairing(canvas, colors.map(color => canvas.swatch(color))), goal)
+  Draft(canvas, pairing_of(canvas, colors), goal)
 }
 
 // Three tiles of one pixel each, in shades of blue. The middle one is just nearer to 20 than to 0.
@@ -21,7 +22,7 @@ test "a tile gives up a little error to match its neighbors" {
   expect blues(Goal { edge_weight: 10, ceiling: 9999 }) == [0, 0, 0]
 }
 
-test "it stops exactly at the ceiling" {
+test "softening edges stops exactly at the ceiling" {
   ceiling = 3 * (2 * 2 + 11 * 11 + 2 * 2)
   expect blues(Goal { edge_weight: 10, ceiling }) == [0, 0, 0]
   expect blues(Goal { edge_weight: 10, ceiling: ceiling - 1 }) == [0, 20, 0]

@@ -13,7 +13,7 @@ test "only contrast that's added between tiles counts" {
   expect edges_of("kkww", each("kkww", "kkkk")) == 0
 }
 
-test "it matches the model" (recipe: Recipe) {
+test "the total of the tile edges matches the model" (recipe: Recipe) {
   job = recipe.job()
   shown = job.picture.pixels.reversed()
   expect total(job.tiling, job.picture.pixels, shown) == model.edges(job, shown)

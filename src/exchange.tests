@@ -1,10 +1,11 @@
 import ./model
+import ./pairing { pairing_of }
 import ./picture { Color }
 import ./samples { Recipe, ink, lock_at, sketch_job }
 
 fn exchange_for(job: Job, colors: [Color], newcomer: Color) -> Exchange? {
   canvas = Canvas(job)
-  pairing = Pairing(canvas, colors.map(color => canvas.swatch(color)))
+  pairing = pairing_of(canvas, colors)
   best_exchange(job, canvas, pairing, canvas.swatch(newcomer).value)
 }
 
@@ -20,7 +21,7 @@ test "a palette with room grows" {
     == Exchange { entry: 2, error: 0 }
 }
 
-test "it finds what trying each exchange in full would" (
+test "the best exchange is the one that trying each in full would find" (
   recipe: Recipe,
   drawn: [Color; 8],
   count: u8,

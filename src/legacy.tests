@@ -81,7 +81,7 @@ test "the old converter matches the model" (recipe: Recipe) {
   }
 }
 
-test "on a limited display, it converts each pixel's nearest as it would any picture" (
+test "on a limited display, the old converter treats each pixel's nearest as any picture" (
   recipe: Recipe,
   board: Board,
 ) {

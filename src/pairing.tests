@@ -2,9 +2,13 @@ import ./job { Job }
 import ./model
 import ./samples { Recipe, ink, sketch, sketch_job }
 
+pub fn pairing_of(canvas: Canvas, colors: [Color]) -> Pairing {
+  Pairing(canvas, colors.map(color => canvas.swatch(color)))
+}
+
 fn best_screen(job: Job, colors: [Color]) -> Screen {
   canvas = Canvas(job)
-  pairing = Pairing(canvas, colors.map(color => canvas.swatch(color)))
+  pairing = pairing_of(canvas, colors)
   pairing.screen(canvas, pairing.tiles.map(tile => tile.best.pair))
 }
 

@@ -17,7 +17,7 @@ test "a limited display's grid has each entry's code on its second line" {
   expect files[0].contents.utf8() == "palette 000001 ff0000\ncodes 10 0\n1 1 0\n0 0 1\n"
 }
 
-test "the heat map's scale" {
+test "the heat map goes from black through red and yellow to white" {
   expect heat(0) == 0x000000 and heat(2) == 0x020000
   expect heat(100 * 100) == 0xff0000 and heat(300 * 300) == 0xffff00
   expect heat(legacy.max_difference) == 0xffffff

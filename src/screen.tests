@@ -1,3 +1,4 @@
+import ./gamut { Gamut }
 import ./samples { ink, lock_at, sketch, sketch_job }
 
 fn flag() -> Screen {
@@ -24,15 +25,17 @@ test "a changed locked pixel, a large palette or another shape breaks the job" {
   expect not flag().obeys(sketch_job("rw bw wr", 3))
 }
 
-test "so does a repeated entry, on any display" {
-  expect Screen { ..flag(), palette: "rwbk".bytes.map(ink) }.obeys(sketch_job("rwb wwr", 4))
-  expect not Screen { ..flag(), palette: "rwbw".bytes.map(ink) }.obeys(sketch_job("rwb wwr", 4))
+fn flag_with(letters: Str) -> Screen { Screen { ..flag(), palette: letters.bytes.map(ink) } }
+
+test "a repeated entry breaks the job on any display, even if no pixel shows it" {
+  job = sketch_job("rwb wwr", 4, gamut: each(Gamut.unlimited, Gamut.listed("rwbk".bytes.map(ink))))
+  expect flag_with("rwbk").obeys(job)
+  expect not flag_with("rwbw").obeys(job)
 }
 
-test "on a limited display, so does an unmakeable or a repeated entry, even if no pixel shows it" {
+test "an unmakeable entry breaks the job, even if no pixel shows it" {
   job = sketch_job("rwb wwr", 4, gamut: :listed("rwbk".bytes.map(ink)))
-  expect Screen { ..flag(), palette: "rwbk".bytes.map(ink) }.obeys(job)
-  expect not Screen { ..flag(), palette: each("rwbg", "rwbw").bytes.map(ink) }.obeys(job)
+  expect not flag_with("rwbg").obeys(job)
 }
 
 test "without repeats, each color has its first place, and the picture is the same" (

@@ -7,23 +7,23 @@ import ./picture { Length, Picture, rgb }
 import ./samples { Board, Recipe, lock_at, sketch, sketch_job }
 import ./tiling { TileSize }
 
-fn improved(job: Job) -> Picture {
-  improve(job, Conversion.measure(job, legacy.convert(job)), 0).picture()
+fn improved(job: Job, edge_weight: EdgeWeight = 0) -> Screen {
+  improve(job, Conversion.measure(job, legacy.convert(job)), edge_weight)
 }
 
 test "a rare color gets an entry when two frequent ones can share" {
   job = sketch_job("rrppb rrppb", 2)
   expect legacy.convert(job).picture() == sketch("rrppp rrppp")
-  expect improved(job).pixels[..5] == [0xff1010, 0xff1010, 0xff1010, 0xff1010, 0x0000ff]
+  expect improved(job).picture().pixels[..5] == [0xff1010, 0xff1010, 0xff1010, 0xff1010, 0x0000ff]
 }
 
 test "a locked color isn't blended with its neighbor" {
-  expect improved(sketch_job("rrppb rrppb", 2, [lock_at(1, 0)])) == sketch("ppppb ppppb")
+  expect improved(sketch_job("rrppb rrppb", 2, [lock_at(1, 0)])).picture() == sketch("ppppb ppppb")
 }
 
 test "the border stays, though no pixel shows it and its entry is needed" {
   job = sketch_job("rrppb rrppb", 2, border: 0x00ff00)
-  screen = improve(job, Conversion.measure(job, legacy.convert(job)), 0)
+  screen = improved(job)
   expect screen.palette == [0x00ff00, 0xcc0d40] and screen.entries().all(entry => entry == 1)
 }
 
@@ -31,29 +31,30 @@ test "tiles use the border without moving it, and the other entries make way" {
   // The old converter's second entry is red, which the border can stand in for.
   job = sketch_job("rrrpb rrrpb", 2, border: 0xff2020)
   expect legacy.convert(job).picture() == sketch("rrrpp rrrpp")
-  expect improved(job) == sketch("ppppb ppppb")
+  expect improved(job).picture() == sketch("ppppb ppppb")
 }
 
 test "a spare entry takes a blend for a tile that has three colors" {
-  expect improved(sketch_job("rp bb", 4)).pixels == [0xff1010, 0xff1010, 0x0000ff, 0x0000ff]
+  expect improved(sketch_job("rp bb", 4)).picture().pixels
+    == [0xff1010, 0xff1010, 0x0000ff, 0x0000ff]
 }
 
 test "a picture that already fits is unchanged" {
   job = sketch_job(each("k", "kwrgb kwgrb", "rprp prpr"), 5)
-  expect improved(job) == job.picture
+  expect improved(job).picture() == job.picture
 }
 
 test "a picture that already fits doesn't have its palette weighed again for each entry" {
   // Weighing a palette asks the C once for each entry, and so does measuring its colors. A round
   // then measures each entry's average twice, and the average of each of the picture's five cells.
   job = sketch_job("kkwwrrggbb", 5)
-  expect improved(job) == job.picture
+  expect improved(job).picture() == job.picture
   expect Legacy.differences_from.calls.size <= 5 * 5
 }
 
 test "a blend is rounded to a color that the display can make" {
   job = sketch_job("rrppb rrppb", 2, gamut: :listed([0xff0000, 0xff2020, 0xff1212, 0x0000ff]))
-  expect improved(job).pixels[..5] == [0xff1212, 0xff1212, 0xff1212, 0xff1212, 0x0000ff]
+  expect improved(job).picture().pixels[..5] == [0xff1212, 0xff1212, 0xff1212, 0xff1212, 0x0000ff]
 }
 
 // Returns the new picture's total error for a row of grays.
@@ -67,8 +68,7 @@ fn error_for_grays(
   pixels = grays.map(gray => rgb(gray, gray, gray))
   picture = Picture { width: pixels.size, height: 1, pixels }
   job = Job(picture, TileSize { width: tile_width, height: 1 }, palette_size, [], gamut)
-  screen = improve(job, Conversion.measure(job, legacy.convert(job)), edge_weight)
-  model.total_error(job, screen.picture().pixels)
+  model.total_error(job, improved(job, edge_weight).picture().pixels)
 }
 
 test "on an unlimited display, the search may go by way of a repeated color" {
@@ -84,7 +84,7 @@ test "on a limited display, the search never tries a repeated color" {
 
 // Tries every addition and exchange in full.
 fn expect_no_better_neighbor(job: Job) {
-  screen = improve(job, Conversion.measure(job, legacy.convert(job)), 0)
+  screen = improved(job)
   palette = screen.palette
   error = model.total_error(job, screen.picture().pixels)
   expect error == model.least_error(job, palette)
@@ -116,7 +116,7 @@ test "with up to 256 colors from bits, no one change lowers the error" (recipe: 
   expect_no_better_neighbor(each(job, small.with_border(job)))
 }
 
-test "it goes on however small the gains are" (blues: [u8; 12]) {
+test "with few makeable colors, the search goes on however small the gains are" (blues: [u8; 12]) {
   // No listed color is near white, so its error dwarfs all that the blues can gain.
   listed: List<Color> = List.filled_by(32, blue => u32(blue))
   pixels: List<Color> = blues.map(blue => u32(blue % 32)) + List<Color>.filled(12, 0xffffff)
@@ -130,5 +130,5 @@ test "with many makeable colors, a spare entry takes one that's no pixel's neare
   gamut = Gamut.bits(Bits { red: 4, green: 4, blue: 4 })
   job = sketch_job("rprrrrpppp bbrrrrpppp", 4, gamut: gamut)
   expect legacy.convert(job).palette == [0xff0000, 0xff2222, 0x0000ff]
-  expect improved(job).pixels[..3] == [0xff1111, 0xff1111, 0xff0000]
+  expect improved(job).picture().pixels[..3] == [0xff1111, 0xff1111, 0xff0000]
 }
