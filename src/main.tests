@@ -24,14 +24,22 @@ fn with_tool(scene: fn()) {
   scenarios.run(main, autostart: false, files: [("in.ppm", stripes)], scene)
 }
 
+fn printed(old_error: Str, old_edges: Str, new_error: Str, new_edges: Str) -> CommandResult {
+  old_line = "old: total error {old_error}; tile edges {old_edges}\n"
+  CommandResult { stdout: old_line + "new: total error {new_error}; tile edges {new_edges}\n" }
+}
+
 fn refusal(exit_code: u8, message: Str) -> CommandResult {
   CommandResult { exit_code, stderr: "two-colors: {message}\n" }
 }
 
+fn has_no_results() -> Bool {
+  output_names.all(name => scenarios.read_file_bytes("out/{name}") is none)
+}
+
 test "a picture is converted and its errors are mapped" with scenarios {
   with_tool(() => {
-    stdout = "old: total error 282,075; tile edges 0\nnew: total error 86,303; tile edges 0\n"
-    expect run_command("in.ppm out --colors 3 --tile 2x1") == CommandResult { stdout }
+    expect run_command("in.ppm out --colors 3 --tile 2x1") == printed("282,075", "0", "86,303", "0")
     expect read_file("out/old.txt") == "palette 000000 646464 787878\n0 0 2 1 1 2\n"
     expect read_file("out/old-errors.txt") == "     0      0 164025 118050      0      0\n"
 
@@ -106,9 +114,8 @@ fn check_files(prefix: Str, job: Job) -> List<Color> {
   shown
 }
 
-fn totals(job: Job, shown: [Color]) -> Text {
-  error = model.total_error(job, shown).with_commas()
-  "total error {error}; tile edges {model.edges(job, shown).with_commas()}"
+fn totals(job: Job, shown: [Color]) -> (Text, Text) {
+  (model.total_error(job, shown).with_commas(), model.edges(job, shown).with_commas())
 }
 
 test "the files and the totals keep every rule" (
@@ -121,8 +128,9 @@ test "the files and the totals keep every rule" (
     outcome = run_command(command_for(job, edge_weight, "out"))
     (baseline, improved) = (check_files("out/old", job), check_files("out/new", job))
     expect model.total_error(job, improved) <= model.total_error(job, baseline)
-    expect outcome
-      == CommandResult { stdout: "old: {totals(job, baseline)}\nnew: {totals(job, improved)}\n" }
+    (old_error, old_edges) = totals(job, baseline)
+    (new_error, new_edges) = totals(job, improved)
+    expect outcome == printed(old_error, old_edges, new_error, new_edges)
   })
 }
 
@@ -154,8 +162,8 @@ test "edges are softened only with error that the new picture has saved" with sc
   with_tool(() => {
     // Each pixel is a tile, and the two locks fix the palette. Blue 11 is nearer to 20 than to 0.
     write_file("blues.ppm", "P3 4 1 255  0 0 20  0 0 0  0 0 11  0 0 0")
-    expect run_command("blues.ppm out --colors 2 --tile 1x1 --lock 0-1,0 --edges 10000").stdout
-      == "old: total error 243; tile edges 1,674\nnew: total error 243; tile edges 1,674\n"
+    expect run_command("blues.ppm out --colors 2 --tile 1x1 --lock 0-1,0 --edges 10000")
+      == printed("243", "1,674", "243", "1,674")
 
     // With 0 no longer locked, a better color for its entry leaves error to spare.
     write_file("blues.ppm", "P3 6 1 255  0 0 20  0 0 0  0 0 4  0 0 13  0 0 5  0 0 6")
@@ -175,7 +183,7 @@ test "a lock that can't be kept is refused, and nothing is written" with scenari
       == refusal(1, "a lock is outside the picture, whose last tile is 2,0")
     expect run_command("in.ppm out --tile 2x1 --colors 3 --lock 1-2,0")
       == refusal(1, "the locked tiles have 4 colors, more than the palette holds")
-    expect read_file("out/old.txt") is none
+    expect has_no_results()
   })
 }
 
@@ -246,11 +254,6 @@ test "a bad job is reported before a bad OUT, and makes no folder" with scenario
   })
 }
 
-fn printed(old_error: Str, old_edges: Str, new_error: Str, new_edges: Str) -> CommandResult {
-  old_line = "old: total error {old_error}; tile edges {old_edges}\n"
-  CommandResult { stdout: old_line + "new: total error {new_error}; tile edges {new_edges}\n" }
-}
-
 test "with --bits, both pictures are measured against the true original" with scenarios {
   with_tool(() => {
     write_file("in.ppm", blues_and_yellows)
@@ -295,7 +298,7 @@ test "a list may come from an old Mac, or have mixed line ends" with scenarios {
   })
 }
 
-test "a makeable tile can be locked, and so can every tile of a result" with scenarios {
+test "with --bits, a makeable tile can be locked, as can every tile of a result" with scenarios {
   with_tool(() => {
     write_file(
       "in.ppm",
@@ -317,7 +320,7 @@ test "a locked color that isn't makeable is refused, and nothing is written" wit
     write_file("in.ppm", "P3 2 1 255  0 0 0  90 230 220")
     expect run_command("in.ppm out --bits 2,2,2 --lock 0,0")
       == refusal(1, "tile 0,0 can't be locked: 5ae6dc isn't makeable, and its nearest is 55ffff")
-    expect output_names.all(name => read_file("out/{name}") is none)
+    expect has_no_results()
   })
 }
 
@@ -343,7 +346,7 @@ test "bad lists and bits are refused, and nothing is written" with scenarios {
       expect run_command("in.ppm out {option}").exit_code == 2
     }
 
-    expect output_names.all(name => read_file("out/{name}") is none)
+    expect has_no_results()
   })
 }
 
@@ -434,7 +437,7 @@ test "a locked border isn't listed again by the search" with scenarios {
   })
 }
 
-test "nor is any other color, and the later entries move up" with scenarios {
+test "a color that the search repeats is listed once, and later entries move up" with scenarios {
   with_tool(() => {
     write_file(
       "in.ppm",
@@ -460,7 +463,7 @@ test "a border that's wrong or can't be had is refused, and nothing is written" 
       == refusal(1, "--border 221c51 isn't makeable, and its nearest is 000000")
     expect run_command("in.ppm out --colors 2 --tile 2x1 --lock 1,0 --border 000000")
       == refusal(1, "the locked colors fill the palette, and leave no entry for --border")
-    expect output_names.all(name => read_file("out/{name}") is none)
+    expect has_no_results()
     expect run_command("--help").stdout.contains("--border RRGGBB")
   })
 }
