@@ -1,12 +1,11 @@
 // These tests run the real main, with the real C, on a simulated machine.
 import server/scenarios { CommandResult, check_concurrent, read_file, run_command, write_file }
-import ./legacy { Legacy }
 import ./model
 import ./picture { Color, Picture, rgb }
 import ./samples { Board, Recipe }
 
 // Black, black and white are followed by red, which is rare, and then by two shades of gray.
-const stripes = "P3 6 1 255  0 0 0  0 0 0  255 255 255  255 0 0  100 100 100  120 120 120\n"
+pub const stripes = "P3 6 1 255  0 0 0  0 0 0  255 255 255  255 0 0  100 100 100  120 120 120\n"
 
 const grays = "P3 6 1 255  0 0 0  100 100 100  255 255 255  255 255 255  10 10 10  90 90 90"
 
@@ -16,24 +15,24 @@ const blues_and_yellows = """
   5 5 170  0 80 180  10 85 160  245 250 80  250 245 95  255 255 250
   """
 
-const output_names: List<Text> = ["old", "new"].flat_map(prefix => {
+pub const output_names: List<Text> = ["old", "new"].flat_map(prefix => {
   [".txt", ".ppm", "-errors.txt", "-errors.ppm"].map(ending => "{prefix}{ending}")
 })
 
-fn with_tool(scene: fn()) {
+pub fn with_tool(scene: fn()) {
   scenarios.run(main, autostart: false, files: [("in.ppm", stripes)], scene)
 }
 
-fn printed(old_error: Str, old_edges: Str, new_error: Str, new_edges: Str) -> CommandResult {
+pub fn printed(old_error: Str, old_edges: Str, new_error: Str, new_edges: Str) -> CommandResult {
   old_line = "old: total error {old_error}; tile edges {old_edges}\n"
   CommandResult { stdout: old_line + "new: total error {new_error}; tile edges {new_edges}\n" }
 }
 
-fn refusal(exit_code: u8, message: Str) -> CommandResult {
+pub fn refusal(exit_code: u8, message: Str) -> CommandResult {
   CommandResult { exit_code, stderr: "two-colors: {message}\n" }
 }
 
-fn has_no_results() -> Bool {
+pub fn has_no_results() -> Bool {
   output_names.all(name => scenarios.read_file_bytes("out/{name}") is none)
 }
 
@@ -175,85 +174,6 @@ test "edges are softened only with error that the new picture has saved" with sc
   })
 }
 
-test "a lock that can't be kept is refused, and nothing is written" with scenarios {
-  with_tool(() => {
-    expect run_command("in.ppm out --lock 0,0")
-      == refusal(1, "tile 0,0 can't be locked: it has 5 colors, and the display allows 2")
-    expect run_command("in.ppm out --tile 2x1 --lock 3,0")
-      == refusal(1, "a lock is outside the picture, whose last tile is 2,0")
-    expect run_command("in.ppm out --tile 2x1 --colors 3 --lock 1-2,0")
-      == refusal(1, "the locked tiles have 4 colors, more than the palette holds")
-    expect has_no_results()
-  })
-}
-
-test "bad files and options are refused" with scenarios {
-  with_tool(() => {
-    write_file("short.ppm", "P3 1 1 255 0")
-    expect run_command("short.ppm out") == refusal(1, "short.ppm: it ends before its last pixel")
-    expect run_command("x out") == refusal(2, "\"x\": no such file or folder")
-    expect run_command("in.ppm short.ppm").exit_code == 2
-    for option in ["--colors 1", "--tile 0x8", "--lock 1", "--edges -1", "--edges 10001"] {
-      expect run_command("in.ppm out {option}").exit_code == 2
-    }
-
-    expect run_command("--help").stdout.contains("usage")
-  })
-}
-
-test "the original is never overwritten" with scenarios {
-  with_tool(() => {
-    name = each(output_names)
-    write_file("out/{name}", stripes)
-    expect run_command("out/{name} out/../out")
-      == refusal(2, "the picture is {name} in OUT, and would be overwritten")
-    expect read_file("out/{name}") == stripes
-    expect output_names.all(other => other == name or read_file("out/{other}") is none)
-  })
-}
-
-test "OUT's name may end in /." with scenarios {
-  with_tool(() => {
-    write_file("one.ppm", "P3 1 1 255 0 0 0\n")
-    expect run_command("one.ppm res/.") == printed("0", "0", "0", "0")
-    expect output_names.all(name => scenarios.read_file_bytes("res/{name}") is not none)
-    expect run_command("res/new.ppm res/.")
-      == refusal(2, "the picture is new.ppm in OUT, and would be overwritten")
-  })
-}
-
-test "an OUT that's a file, or lies below one, is refused before converting" with scenarios {
-  with_tool(() => {
-    // These options are slow for a picture that has so many colors.
-    pixels =
-      List.filled_by(400, at => rgb(u8(at * 37 % 256), u8(at * 101 % 251), u8(at * at % 241)))
-    write_file("noise.ppm", ppm.encode(Picture { width: 20, height: 20, pixels }))
-    write_file("taken", "my notes\n")
-    out = each("taken", "taken/", "taken/.", "taken/res", "taken/a/b")
-    expect run_command("noise.ppm {out} --colors 256 --tile 2x2")
-      == refusal(2, "\"{out}\": it isn't a folder")
-    expect Legacy.convert never called
-    expect read_file("taken") == "my notes\n"
-  })
-}
-
-test "a bad job is reported before a bad OUT, and makes no folder" with scenarios {
-  with_tool(() => {
-    write_file("taken", "my notes\n")
-    write_file("one.ppm", "P3 1 1 255 0 0 0\n")
-    job = each(
-      "taken",
-      "one.ppm --color-list taken",
-      "one.ppm --lock 5,5",
-      "one.ppm --border 221c51 --bits 2,2,2",
-    )
-
-    outcome = run_command("{job} out")
-    expect outcome.exit_code == 1 and run_command("{job} taken") == outcome
-    expect not scenarios.main_host().edit_disk(disk => disk.is_folder("out"))
-  })
-}
-
 test "with --bits, both pictures are measured against the true original" with scenarios {
   with_tool(() => {
     write_file("in.ppm", blues_and_yellows)
@@ -312,52 +232,6 @@ test "with --bits, a makeable tile can be locked, as can every tile of a result"
     expect run_command("in.ppm out {options} --edges 0 --lock 0,0")
       == printed("1,183,450", "26,750", "590,575", "22,175")
     expect run_command("out/new.ppm again {options} --lock 0-2,0") == printed("0", "0", "0", "0")
-  })
-}
-
-test "a locked color that isn't makeable is refused, and nothing is written" with scenarios {
-  with_tool(() => {
-    write_file("in.ppm", "P3 2 1 255  0 0 0  90 230 220")
-    expect run_command("in.ppm out --bits 2,2,2 --lock 0,0")
-      == refusal(1, "tile 0,0 can't be locked: 5ae6dc isn't makeable, and its nearest is 55ffff")
-    expect has_no_results()
-  })
-}
-
-test "bad lists and bits are refused, and nothing is written" with scenarios {
-  with_tool(() => {
-    write_file("bad.hex", "000000\nffffff 12345g\n")
-    write_file("empty.hex", "; nothing yet\n")
-    write_file("long.hex", "000000\n".repeat(257))
-    write_file("good.hex", "000000\n")
-    expect run_command("in.ppm out --color-list bad.hex")
-      == refusal(1, "line 2 of the color list: 12345g isn't six hex digits")
-    expect run_command("in.ppm out --color-list empty.hex")
-      == refusal(1, "the color list has 0 colors, and needs from 1 to 256")
-    expect run_command("in.ppm out --color-list long.hex")
-      == refusal(1, "the color list has 257 colors, and needs from 1 to 256")
-    expect run_command("in.ppm out --color-list x") == refusal(2, "\"x\": no such file or folder")
-    for option in [
-      "--bits 0,2,2",
-      "--bits 2,9,2",
-      "--bits 2,2",
-      "--bits 2,2,2 --color-list good.hex",
-    ] {
-      expect run_command("in.ppm out {option}").exit_code == 2
-    }
-
-    expect has_no_results()
-  })
-}
-
-test "the color list is never overwritten" with scenarios {
-  with_tool(() => {
-    name = each(output_names)
-    write_file("out/{name}", "000000 ffffff\n")
-    expect run_command("in.ppm out/../out --color-list out/{name}")
-      == refusal(2, "the color list is {name} in OUT, and would be overwritten")
-    expect read_file("out/{name}") == "000000 ffffff\n"
-    expect output_names.all(other => other == name or read_file("out/{other}") is none)
   })
 }
 
@@ -449,52 +323,6 @@ test "a color that the search repeats is listed once, and later entries move up"
   })
 }
 
-test "a border that's wrong or can't be had is refused, and nothing is written" with scenarios {
-  with_tool(() => {
-    for value in ["fff", "fffffff", "ffffgg", "black"] {
-      outcome = run_command("in.ppm out --border {value}")
-      expect outcome.exit_code == 2 and outcome.stdout == "" and outcome.stderr.contains("--border")
-    }
-
-    write_file("board.hex", "000000 ffffff\n")
-    expect run_command("in.ppm out --border 221c51 --bits 2,2,2")
-      == refusal(1, "--border 221c51 isn't makeable, and its nearest is 000055")
-    expect run_command("in.ppm out --border 221c51 --color-list board.hex")
-      == refusal(1, "--border 221c51 isn't makeable, and its nearest is 000000")
-    expect run_command("in.ppm out --colors 2 --tile 2x1 --lock 1,0 --border 000000")
-      == refusal(1, "the locked colors fill the palette, and leave no entry for --border")
-    expect has_no_results()
-    expect run_command("--help").stdout.contains("--border RRGGBB")
-  })
-}
-
-test "a run that's cut short never leaves its files beside an earlier run's" with scenarios {
-  with_tool(() => {
-    expect run_command("in.ppm out --colors 2").exit_code == 0
-    earlier = output_names.map(name => scenarios.read_file_bytes("out/{name}"))
-
-    var exit_code: Int? = none
-    simulate(() => {
-      exit_code = run_command("in.ppm out --colors 3 --tile 2x1").exit_code
-    })
-
-    left = output_names.map(name => scenarios.read_file_bytes("out/{name}"))
-
-    expect run_command("in.ppm whole --colors 3 --tile 2x1").exit_code == 0
-    later = output_names.map(name => scenarios.read_file_bytes("whole/{name}"))
-    expect left.all(file => file is none or earlier.has(file))
-      or left.all(file => file is none or later.has(file))
-    if exit_code == 0 { expect left == later }
-    expect read_file("in.ppm") == stripes
-  })
-}
-
-test "two runs into one folder act as if one ran after the other" with scenarios {
-  with_tool(() => {
-    check_concurrent("in.ppm out --colors 2", "in.ppm {each("out", "out/.")} --tile 2x1")
-  })
-}
-
 test "with one bit for each channel, tiles may be cut short both ways" with scenarios {
   with_tool(() => {
     write_file(
@@ -541,20 +369,5 @@ test "tiles beside a range of locked ones can lose all their edges" with scenari
     )
     expect run_command("in.ppm out --colors 3 --tile 3x1 --lock 0-1,0")
       == printed("209,808", "261,288", "202,608", "0")
-  })
-}
-
-test "each kind of bad job is refused with its reason, and makes no folder" with scenarios {
-  with_tool(() => {
-    write_file("in.ppm", "P3\n4 1\n255\n255 255 255  255 0 0  0 0 255  0 0 255\n")
-    write_file("short.ppm", "P3\n2 1\n255\n255 255 255  255 0\n")
-    expect run_command("in.ppm out --lock 0,0")
-      == refusal(1, "tile 0,0 can't be locked: it has 3 colors, and the display allows 2")
-    expect run_command("in.ppm out --colors 2 --tile 2x1 --lock 0,0 --border 0000ff")
-      == refusal(1, "the locked colors fill the palette, and leave no entry for --border")
-    expect run_command("in.ppm out --bits 3,3,2 --border 40c080")
-      == refusal(1, "--border 40c080 isn't makeable, and its nearest is 49b6aa")
-    expect run_command("short.ppm out") == refusal(1, "short.ppm: it ends before its last pixel")
-    expect not scenarios.main_host().edit_disk(disk => disk.is_folder("out"))
   })
 }
