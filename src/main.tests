@@ -7,9 +7,9 @@ import ./samples { Board, Recipe }
 // Black, black and white are followed by red, which is rare, and then by two shades of gray.
 pub const stripes = "P3 6 1 255  0 0 0  0 0 0  255 255 255  255 0 0  100 100 100  120 120 120\n"
 
-const grays = "P3 6 1 255  0 0 0  100 100 100  255 255 255  255 255 255  10 10 10  90 90 90"
+pub const grays = "P3 6 1 255  0 0 0  100 100 100  255 255 255  255 255 255  10 10 10  90 90 90"
 
-const blues_and_yellows = """
+pub const blues_and_yellows = """
   P3 6 2 255
   10 20 160  20 10 175  15 90 165  250 240 90  240 160 10  255 175 0
   5 5 170  0 80 180  10 85 160  245 250 80  250 245 95  255 255 250
@@ -66,7 +66,7 @@ fn command_for(job: Job, edge_weight: EdgeWeight, folder: Str) -> Text {
   "job.ppm {folder} {options}{locks}{display}{border}"
 }
 
-fn saved(name: Str) -> List<u8> {
+pub fn saved(name: Str) -> List<u8> {
   scenarios.read_file_bytes(name) else panic("{name} is missing")
 }
 
@@ -174,143 +174,6 @@ test "edges are softened only with error that the new picture has saved" with sc
   })
 }
 
-test "with --bits, both pictures are measured against the true original" with scenarios {
-  with_tool(() => {
-    write_file("in.ppm", blues_and_yellows)
-    expect run_command("in.ppm out --bits 2,2,2 --colors 3 --tile 3x2 --edges 0")
-      == printed("189,575", "78,775", "150,475", "35,425")
-  })
-}
-
-test "a pixel halfway between two levels goes to the lower" with scenarios {
-  with_tool(() => {
-    write_file("in.ppm", "P3 6 1 255  18 0 0  18 0 0  18 0 0  36 0 0  36 0 0  255 255 255")
-    expect run_command("in.ppm out --bits 3,3,2 --colors 2 --tile 6x1 --edges 0")
-      == printed("553,041", "0", "1,944", "0")
-    expect read_file("out/old.txt") == "palette 000000 240000\ncodes 0 32\n0 0 0 1 1 1\n"
-  })
-}
-
-test "with a list, the new picture takes a color that's no pixel's nearest" with scenarios {
-  with_tool(() => {
-    write_file("in.ppm", grays)
-    write_file(
-      "grays.hex",
-      "; the gray board\r\n000000 646464\r\n000000 ; black again\r\n323232\tFFffFF",
-    )
-    expect run_command("in.ppm out --color-list grays.hex --colors 4 --tile 3x1 --edges 0")
-      == printed("434,250", "0", "73,800", "0")
-    expect read_file("out/new.txt") == "palette 323232 646464 ffffff\ncodes 3 1 4\n0 0 2 2 0 0\n"
-  })
-}
-
-test "a list may come from an old Mac, or have mixed line ends" with scenarios {
-  with_tool(() => {
-    write_file("in.ppm", "P3 4 1 255  250 250 250  240 10 0  0 0 5  255 255 255")
-    write_file("mac.hex", "000000 ; black\rffffff ; white\rff0000 ; red\r")
-    expect run_command("in.ppm out --color-list mac.hex --colors 3 --tile 2x1 --edges 0")
-      == printed("1,150", "14,375", "1,150", "14,375")
-    expect read_file("out/new.txt") == "palette ffffff 000000 ff0000\ncodes 1 0 2\n0 2 1 0\n"
-
-    write_file("mixed.hex", "000000\r\nffffff ; white\r\r12345g\n")
-    expect run_command("in.ppm out --color-list mixed.hex")
-      == refusal(1, "line 4 of the color list: 12345g isn't six hex digits")
-  })
-}
-
-test "with --bits, a makeable tile can be locked, as can every tile of a result" with scenarios {
-  with_tool(() => {
-    write_file(
-      "in.ppm",
-      """
-        P3 6 2 255
-        255 0 0  0 0 85  10 160 20  0 180 0  250 250 240  160 175 165
-        0 0 85  255 0 0  5 170 10  90 165 80  255 245 255  250 255 250
-        """,
-    )
-    options = "--bits 2,2,2 --colors 3 --tile 2x2"
-    expect run_command("in.ppm out {options} --edges 0 --lock 0,0")
-      == printed("1,183,450", "26,750", "590,575", "22,175")
-    expect run_command("out/new.ppm again {options} --lock 0-2,0") == printed("0", "0", "0", "0")
-  })
-}
-
-test "the border takes an entry, and adds nothing to the errors" with scenarios {
-  with_tool(() => {
-    write_file("in.ppm", "P3 4 1 255  90 90 90  100 100 100  100 100 100  110 110 110")
-    expect run_command("in.ppm out --border 000000 --colors 2")
-      == printed("1,800", "0", "1,800", "0")
-    expect read_file("out/{each("old", "new")}.txt") == "palette 000000 646464\n1 1 1 1\n"
-  })
-}
-
-test "a border that the picture has is listed once" with scenarios {
-  with_tool(() => {
-    write_file("in.ppm", "P3 6 1 255  255 0 0  255 0 0  0 0 255  0 0 255  255 170 0  255 0 0")
-    expect run_command("in.ppm out --border FFaa00 --colors 3 --tile 2x1")
-      == printed("0", "0", "0", "0")
-    expect read_file("out/{each("old", "new")}.txt")
-      == "palette ffaa00 ff0000 0000ff\n1 1 2 2 0 1\n"
-  })
-}
-
-test "a border can give the palette more entries than the picture has pixels" with scenarios {
-  with_tool(() => {
-    write_file("in.ppm", "P3 2 1 255  255 0 0  0 0 255")
-    expect run_command("in.ppm out --border 00ff00") == printed("0", "0", "0", "0")
-    expect read_file("out/{each("old", "new")}.txt") == "palette 00ff00 0000ff ff0000\n2 1\n"
-  })
-}
-
-test "a tile may show the border, which doesn't move toward its pixels" with scenarios {
-  with_tool(() => {
-    write_file("in.ppm", "P3 4 1 255  10 10 10  200 200 200  200 200 200  200 200 200")
-    expect run_command("in.ppm out --border 000000 --colors 2") == printed("900", "0", "900", "0")
-    expect read_file("out/{each("old", "new")}.txt") == "palette 000000 c8c8c8\n0 1 1 1\n"
-  })
-}
-
-test "with --bits, the border's code comes first" with scenarios {
-  with_tool(() => {
-    write_file("in.ppm", blues_and_yellows)
-    expect run_command("in.ppm out --border ffffff --bits 2,2,2 --colors 3 --tile 3x2 --edges 0")
-      == printed("694,475", "78,775", "170,875", "78,775")
-    lines = saved("out/{each("old", "new")}.txt").lines().map(line => line.utf8_lossy())
-    expect lines[0].starts_with("palette ffffff ") and lines[1].starts_with("codes 63 ")
-  })
-}
-
-test "with a list, the rest of the palette is chosen around the border" with scenarios {
-  with_tool(() => {
-    write_file("in.ppm", grays)
-    write_file("board.hex", "000000 646464 323232 ffffff ff0000\n")
-    options = "--border ff0000 --color-list board.hex --colors 3 --tile 2x1 --edges 0"
-    expect run_command("in.ppm out {options}") == printed("434,250", "0", "73,800", "162,000")
-    expect read_file("out/old.txt") == "palette ff0000 000000 646464\ncodes 4 0 1\n1 2 2 2 1 2\n"
-    expect read_file("out/new.txt") == "palette ff0000 ffffff 323232\ncodes 4 3 2\n2 2 1 1 2 2\n"
-  })
-}
-
-test "a border that's a locked color needs no entry of its own" with scenarios {
-  with_tool(() => {
-    expect run_command("in.ppm out --colors 2 --tile 2x1 --lock 1,0 --border ff0000").exit_code == 0
-    expect read_file("out/{each("old", "new")}.txt") == "palette ff0000 ffffff\n0 0 1 0 0 0\n"
-  })
-}
-
-test "a locked border isn't listed again by the search" with scenarios {
-  with_tool(() => {
-    write_file(
-      "in.ppm",
-      "P3 9 1 255  0 0 0  0 0 0  0 0 0  0 0 0  4 4 4  0 0 0  3 3 3  5 5 5  1 1 1",
-    )
-    expect run_command("in.ppm out --colors 5 --tile 3x1 --lock 0,0 --border 000000")
-      == printed("36", "0", "18", "0")
-    expect read_file("out/new-errors.txt") == "0 0 0 0 0 0 9 0 9\n"
-    expect read_file("out/new.txt") == "palette 000000 020202 040404 050505\n0 0 0 0 2 0 1 3 1\n"
-  })
-}
-
 test "a color that the search repeats is listed once, and later entries move up" with scenarios {
   with_tool(() => {
     write_file(
@@ -320,31 +183,6 @@ test "a color that the search repeats is listed once, and later entries move up"
     expect run_command("in.ppm out --colors 5 --tile 3x1") == printed("36", "0", "9", "0")
     expect read_file("out/new-errors.txt") == "0 0 0 0 9 0 0 0 0\n"
     expect read_file("out/new.txt") == "palette 060606 000000 030303 050505\n0 0 0 2 2 3 1 1 0\n"
-  })
-}
-
-test "with one bit for each channel, tiles may be cut short both ways" with scenarios {
-  with_tool(() => {
-    write_file(
-      "in.ppm",
-      """
-        P3 3 3 255
-        250 10 0  240 0 20  0 10 240
-        10 0 0  230 240 250  20 20 200
-        255 250 240  0 0 10  200 30 30
-        """,
-    )
-    expect run_command("in.ppm out --bits 1,1,1 --colors 3 --tile 2x2 --edges 0")
-      == printed("827,375", "318,625", "280,400", "338,400")
-  })
-}
-
-test "samples are rounded to 8 bits before a lock is held against the list" with scenarios {
-  with_tool(() => {
-    write_file("in.ppm", "P3 # three bits a sample\n4 1\n7\n7 7 7  3 3 3  0 0 0  1 0 6 # the end\n")
-    write_file("grays.hex", "ffffff 6d6d6d 000000\n")
-    options = "--color-list grays.hex --colors 2 --tile 2x1 --edges 0 --lock 0,0"
-    expect run_command("in.ppm out {options}") == printed("201,411", "0", "201,411", "0")
   })
 }
 
