@@ -1,8 +1,6 @@
-// These tests run the real main, with the real C, on a simulated machine.
-import server/scenarios { CommandResult, check_concurrent, read_file, run_command, write_file }
-import ./model
-import ./picture { Color, Picture, rgb }
-import ./samples { Board, Recipe }
+// These tests run the real main, with the real C, on a simulated machine. This file has the helpers
+// and the plain conversions, and command/ has a file for each other topic.
+import server/scenarios { CommandResult, read_file, run_command, write_file }
 
 // Black, black and white are followed by red, which is rare, and then by two shades of gray.
 pub const stripes = "P3 6 1 255  0 0 0  0 0 0  255 255 255  255 0 0  100 100 100  120 120 120\n"
@@ -32,6 +30,10 @@ pub fn refusal(exit_code: u8, message: Str) -> CommandResult {
   CommandResult { exit_code, stderr: "two-colors: {message}\n" }
 }
 
+pub fn saved(name: Str) -> List<u8> {
+  scenarios.read_file_bytes(name) else panic("{name} is missing")
+}
+
 pub fn has_no_results() -> Bool {
   output_names.all(name => scenarios.read_file_bytes("out/{name}") is none)
 }
@@ -48,112 +50,27 @@ test "a picture is converted and its errors are mapped" with scenarios {
   })
 }
 
-// Saves a job's picture, and returns the command that converts it into a folder.
-fn command_for(job: Job, edge_weight: EdgeWeight, folder: Str) -> Text {
-  write_file("job.ppm", ppm.encode(job.picture))
-  locks = job.locks.map(lock => " --lock {lock}").join("")
-  options = "--colors {job.palette_size} --tile {job.tiling.tile} --edges {edge_weight}"
-  display = match job.gamut {
-    :unlimited => ""
-    :bits(bits) => " --bits {bits}"
-    :listed(colors) => {
-      write_file("job.hex", colors.map(color => Int(color).hex(6)).join("\n"))
-      " --color-list job.hex"
-    }
-  }
-
-  border = job.border.map(color => " --border {Int(color).hex(6)}") else ""
-  "job.ppm {folder} {options}{locks}{display}{border}"
-}
-
-pub fn saved(name: Str) -> List<u8> {
-  scenarios.read_file_bytes(name) else panic("{name} is missing")
-}
-
-fn read_numbers(line: [u8], radix: Int) -> List<Int> {
-  line.words().map(word => Int(word.parse_digits(radix) else panic("a word isn't a number")))
-}
-
-fn read_grid(lines: [[u8]], job: Job) -> List<Int> {
-  rows = lines.map(line => read_numbers(line, 10))
-  expect rows.size == job.picture.height and rows.all(row => row.size == job.picture.width)
-  rows.flat_map(row => row)
-}
-
-// Checks the rules from one converter's four files, and returns the colors that its grid stands
-// for.
-fn check_files(prefix: Str, job: Job) -> List<Color> {
-  text = saved("{prefix}.txt")
-  lines = text.lines()
-  palette = read_numbers(lines[0].strip_prefix("palette ") else panic("no palette"), 16)
-  if job.border is some(border) { expect palette[0] == border }
-  is_limited = job.gamut is not :unlimited
-  if is_limited {
-    codes = read_numbers(lines[1].strip_prefix("codes ") else panic("no codes"), 10)
-    expect codes.map(code => model.loaded(job.gamut, code)) == palette.map(color => Color.of(color))
-  }
-
-  rows = lines[if is_limited { 2 } else { 1 }..]
-  shown: List<Color> = read_grid(rows, job).map(entry => u32(palette[entry]))
-  expect palette.size <= job.palette_size and Set.of(palette).size == palette.size
-  expect ppm.decode(saved("{prefix}.ppm")) == Picture { ..job.picture, pixels: shown }
-
-  tiles = model.tiles(job, shown)
-  originals = model.tiles(job, job.picture.pixels)
-  expect tiles.all((_, colors) => Set.of(colors).size <= 2)
-  for tile in model.locked_tiles(job.locks) { expect tiles.get(tile) == originals.get(tile) }
-
-  errors = read_grid(saved("{prefix}-errors.txt").lines(), job)
-  heat = ppm.decode(saved("{prefix}-errors.ppm")).pixels
-  for position, original in job.picture.pixels {
-    expect errors[position] == model.difference(original, shown[position])
-    expect (heat[position] == 0) == (original == shown[position])
-  }
-
-  shown
-}
-
-fn totals(job: Job, shown: [Color]) -> (Text, Text) {
-  (model.total_error(job, shown).with_commas(), model.edges(job, shown).with_commas())
-}
-
-test "the files and the totals keep every rule" (
-  recipe: Recipe,
-  board: Board,
-  edge_weight: EdgeWeight,
-) with scenarios {
-  with_tool(() => {
-    job = recipe.each_job(board)
-    outcome = run_command(command_for(job, edge_weight, "out"))
-    (baseline, improved) = (check_files("out/old", job), check_files("out/new", job))
-    expect model.total_error(job, improved) <= model.total_error(job, baseline)
-    (old_error, old_edges) = totals(job, baseline)
-    (new_error, new_edges) = totals(job, improved)
-    expect outcome == printed(old_error, old_edges, new_error, new_edges)
-  })
-}
-
-test "the same picture and options give the same files, whatever the folder held" (
-  recipe: Recipe,
-  board: Board,
-  edge_weight: EdgeWeight,
-) with scenarios {
-  with_tool(() => {
-    job = recipe.each_job(board)
-    first = run_command(command_for(job, edge_weight, "first"))
-    expect run_command("in.ppm second").exit_code == 0
-    write_file("second/notes.txt", "mine")
-    expect run_command(command_for(job, edge_weight, "second")) == first
-    for name in output_names { expect saved("first/{name}") == saved("second/{name}") }
-    expect read_file("second/notes.txt") == "mine"
-  })
-}
-
 test "a locked tile keeps its colors" with scenarios {
   with_tool(() => {
     expect run_command("in.ppm out --colors 3 --tile 2x1 --lock 1,0").exit_code == 0
     expect read_file("out/old.txt") == "palette ffffff ff0000 000000\n2 2 0 1 2 2\n"
     expect read_file("out/new.txt") == "palette ffffff ff0000 373737\n2 2 0 1 2 2\n"
+  })
+}
+
+test "tiles beside a range of locked ones can lose all their edges" with scenarios {
+  with_tool(() => {
+    write_file(
+      "in.ppm",
+      """
+        P3 18 1 255
+        100 100 100  100 100 100  0 0 0  0 0 0  0 0 0  200 200 200
+        200 200 200  90 90 90  30 30 30  30 30 30  30 30 30  30 30 30
+        52 52 52  52 52 52  52 52 52  30 30 30  30 30 30  30 30 30
+        """,
+    )
+    expect run_command("in.ppm out --colors 3 --tile 3x1 --lock 0-1,0")
+      == printed("209,808", "261,288", "202,608", "0")
   })
 }
 
@@ -191,21 +108,5 @@ test "a binary picture's pixels may start with a blank and a #" with scenarios {
     write_file("in.ppm", "P6\n4 1\n255\n #zzz00zzzz0")
     expect run_command("in.ppm out --bits 2,2,2 --colors 2 --tile 4x1 --edges 0")
       == printed("48,018", "0", "48,018", "0")
-  })
-}
-
-test "tiles beside a range of locked ones can lose all their edges" with scenarios {
-  with_tool(() => {
-    write_file(
-      "in.ppm",
-      """
-        P3 18 1 255
-        100 100 100  100 100 100  0 0 0  0 0 0  0 0 0  200 200 200
-        200 200 200  90 90 90  30 30 30  30 30 30  30 30 30  30 30 30
-        52 52 52  52 52 52  52 52 52  30 30 30  30 30 30  30 30 30
-        """,
-    )
-    expect run_command("in.ppm out --colors 3 --tile 3x1 --lock 0-1,0")
-      == printed("209,808", "261,288", "202,608", "0")
   })
 }
