@@ -6,7 +6,6 @@ import os
 import random
 import re
 import subprocess
-import time
 from pathlib import Path
 
 
@@ -36,15 +35,16 @@ def with_list(colors):
     return "--color-list=list.hex", colors
 
 
-def check(picture, colors=16, tile=(8, 8), edges=50, locked=(), display=None, border=None):
+def check(
+    picture, colors=16, tile=(8, 8), edges=50, locked=(), display=None, border=None, max_seconds=None
+):
     """Returns the total error and the tile edges that were printed, under "old" and "new"."""
     command = [os.environ["PROGRAM"], str(picture), "out", f"--colors={colors}", f"--edges={edges}"]
     command += [f"--tile={tile[0]}x{tile[1]}"] + [f"--lock={x},{y}" for x, y in locked]
     command += [f"--border={border}"] if border else []
     option, makeable = display or (None, None)
-    started = time.monotonic()
-    printed = subprocess.check_output(command + ([option] if display else []), text=True)
-    assert not display or time.monotonic() - started < 10, option
+    command += [option] if display else []
+    printed = subprocess.check_output(command, text=True, timeout=max_seconds)
     printed = printed.replace(",", "")
     lines = re.findall(r"(\w+): total error (\d+); tile edges (\d+)\n", printed)
     totals = {name: (int(error), int(added)) for name, error, added in lines}
@@ -85,13 +85,14 @@ softened = check(harbor, locked=badge)
 assert softened["new"][0] < softened["old"][0] / 2, softened
 assert softened["new"][1] < plain["new"][1], (softened, plain)
 
-# Without --bits or --color-list, the totals are what they were before those options.
+# These are the totals of README.md's example.
 assert softened == {"old": (149_517_225, 20_836_425), "new": (69_694_671, 12_299_819)}
 
-# Without --border, so is every byte of the files.
+# The digest covers every byte of that example's eight files, in the order of their names. If a change
+# is meant to alter them, look at the new pictures, and then paste in the digest that this reports.
 written = b"".join(file.read_bytes() for file in sorted(Path("out").iterdir()))
-digest = "60e60494daddef5e03ab3bb944bc8c55bbdcc7cbb6d5eee0fd9bb2bef67ab7cb"
-assert hashlib.sha256(written).hexdigest() == digest
+digest = hashlib.sha256(written).hexdigest()
+assert digest == "60e60494daddef5e03ab3bb944bc8c55bbdcc7cbb6d5eee0fd9bb2bef67ab7cb", digest
 
 # Another process, with its memory laid out anew, writes the same bytes.
 os.rename("out", "earlier")
@@ -107,18 +108,20 @@ assert check("fitted.ppm") == {"old": (0, 0), "new": (0, 0)}
 framed = check(harbor, border="000000")
 assert framed["old"][0] == 140_896_250 and framed["new"][0] < 154_084_320 / 2, framed
 check(harbor, locked=badge, border="000000")
-check(harbor, display=with_bits(3, 3, 2), border="ffdbaa")
+
+# A limited display can have a border too.
+check(harbor, display=with_bits(3, 3, 2), border="ffdbaa", max_seconds=10)
 
 # On a limited display, the new picture beats a palette that was rounded by hand.
 for depths, by_hand in [((2, 2, 2), 425_715_250), ((3, 3, 2), 233_646_722), ((4, 4, 4), 76_070_096)]:
-    totals = check(harbor, display=with_bits(*depths))
+    totals = check(harbor, display=with_bits(*depths), max_seconds=10)
     assert totals["new"][0] < by_hand, (depths, totals)
 
 # The longest lists: one that's scattered, and one with many near colors.
 scattered = random.Random(2)
 for listed in [[tuple(scattered.randbytes(3)) for _ in range(256)], [(v, v, v) for v in range(256)]]:
     for weight in [0, 50]:
-        check(harbor, edges=weight, display=with_list(listed))
+        check(harbor, edges=weight, display=with_list(listed), max_seconds=10)
 
 # In noise nearly every pixel has its own color. These tiles don't divide the picture evenly.
 Path("noise.ppm").write_bytes(b"P6\n640 480\n255\n" + random.Random(1).randbytes(640 * 480 * 3))
